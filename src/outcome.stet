@@ -1,0 +1,29 @@
+// What came of one run.
+import unix
+
+pub type Outcome = passed | failed(Failure) | interrupted
+
+pub type Ending = exited(Int) | killed(Int) | hung | needed_terminal
+
+// Failures with equal symptoms are counted as the same way of failing.
+pub data Symptom { ending: Ending, fingerprint: Text }
+
+// `clues` are the lines of output that seem to say what went wrong.
+pub data Failure { symptom: Symptom, clues: List<Text> }
+
+pub fn Ending.describe(self) -> Text {
+  match self {
+    :exited(code) => "exit code {code}"
+    :killed(number) => "killed by {signal_name(number)}"
+    :hung => "hung"
+    :needed_terminal => "hung waiting for the terminal"
+  }
+}
+
+fn signal_name(number: Int) -> Text {
+  kind = unix.SignalKind.of_number(number) else return "signal {number}"
+  "SIG{kind.name.upper_ascii()}"
+}
+
+expect Ending.killed(11).describe() == "killed by SIGSEGV"
+expect Ending.killed(32).describe() == "killed by signal 32"
