@@ -1,0 +1,131 @@
+// Finds the lines of a failed run's output that say what went wrong, and a fingerprint of them that
+// leaves out what differs from run to run.
+import printf
+import ./outcome { Ending, Failure, Symptom }
+
+// Test runners sum up at the end, so these keep the last complaints and the start of each.
+const max_clues = 12
+const max_line_bytes = 300
+
+const trouble_words: List<Text> = [
+  "abort", "assert", "deadlock", "error", "exception", "expected", "fail", "fatal", "not ok",
+  "panic", "timed out",
+]
+
+// A file's name and a line number, as in "cart_test.go:41", mark a complaint in many languages.
+const source_extensions: List<Text> = [
+  "c", "cc", "cpp", "cs", "ex", "exs", "go", "h", "java", "js", "kt", "php", "py", "rb", "rs",
+  "stet", "swift", "ts",
+]
+
+const word_bytes = ascii_set_where(c => c is 'a'..='z' | 'A'..='Z' | '0'..='9')
+
+const temporary_name_bytes =
+  ascii_set_where(c => { c is 'a'..='z' | 'A'..='Z' | '0'..='9' | '_' | '.' })
+
+const escape: u8 = 0x1b
+
+// The clues are the last line and the complaints before it. `folder` is the run's fresh folder.
+pub fn diagnose(ending: Ending, output: [u8], folder: Str) -> Failure {
+  claim result.symptom.ending == ending
+
+  var clues = List<Text>(), keys = List<Text>()
+  for raw_line in reverse output.utf8_lossy().replace(folder, "$FLAKY_DIR").lines() {
+    line = tidy(raw_line)
+    if line.is_empty() or not (clues.is_empty() or is_complaint(line)) { continue }
+
+    key = stable_words(line)
+    if keys.has(key) { continue }
+    keys.push(key)
+    clues.insert(0, line)
+    if clues.size == max_clues { break }
+  }
+
+  // Threads may complain in either order.
+  Failure { symptom: Symptom { ending, fingerprint: keys.sorted().join("\n") }, clues }
+}
+
+// Returns what a terminal would be left showing of the line, without colors and safe to print.
+fn tidy(line: Str) -> Text {
+  (before, redrawn) = line.trim().cut_last('\r')
+  plain = without_colors(redrawn else before).replace("\t", " ")
+  printf.replace_control_chars(plain.trim().first_bytes(max_line_bytes))
+}
+
+fn without_colors(line: Str) -> Text {
+  var plain = ""
+  for index, piece in line.split(escape).list() {
+    // A control sequence runs from ESC [ to the first byte from @ to ~.
+    if index > 0
+        and piece.strip_prefix("[") is some(rest)
+        and rest.bytes.find_where(byte => byte is '@'..='~') is some(end) {
+      plain.add(rest[end + 1..])
+    } else {
+      plain.add(piece)
+    }
+  }
+
+  plain
+}
+
+fn is_complaint(line: Str) -> Bool {
+  lower = line.lower_ascii()
+  trouble_words.any(word => lower.contains(word))
+    or line.bytes.has(':') and words_of(line).any(word => word.is_line_number)
+}
+
+data Word { text: Text, is_line_number: Bool }
+
+// Splits a line at spaces and ASCII punctuation. A name from mktemp or its like stays one word.
+fn words_of(line: Str) -> List<Word> {
+  var words = List<Word>(), at = 0
+  while at < line.size {
+    end = end_of_word(line, at)
+    if end > at {
+      words.push(Word { text: line[at..end], is_line_number: follows_file(line, at) })
+    }
+
+    at = end + 1
+  }
+
+  words
+}
+
+fn end_of_word(line: Str, start: Int) -> Int {
+  if line[start..].starts_with("tmp") {
+    end = line.skip(start, temporary_name_bytes)
+    if end == line.size or line[end] < 0x80 { return end }
+  }
+
+  rest = line.bytes[start..]
+  start + (rest.find_where(byte => byte < 0x80 and not word_bytes.has(byte)) else rest.size)
+}
+
+fn follows_file(line: Str, at: Int) -> Bool {
+  file = line[..at].strip_suffix(":") else return false
+  (_, some(extension)) = file.cut_last('.') else return false
+  line[at].is_digit() and source_extensions.any(known => known == extension)
+}
+
+// Leaves out times, ports, addresses, ids and temporary names. Line numbers stay, since they tell
+// one assertion from another.
+fn stable_words(line: Str) -> Text {
+  words_of(line)
+    .filter_map(word => {
+      if word.is_line_number { word.text } else { stable_part(word.text) }
+    })
+    .join(" ")
+}
+
+fn stable_part(word: Str) -> Text? {
+  // A piece of a UUID may happen to have no digit.
+  is_hex = word.size >= 4 and word.bytes.all(byte => byte.to_digit(16) is not none)
+  if is_hex or word.starts_with("tmp") { return none }
+  if word.is_ascii() {
+    return if word.bytes.any(byte => byte.is_digit()) { none } else { word }
+  }
+
+  // Some languages put no space around a number, so only the digits go. The unit µs goes too.
+  letters = word.bytes.filter(byte => not byte.is_digit()).utf8_lossy()
+  if letters == "µs" { none } else { letters }
+}

@@ -1,0 +1,66 @@
+fn clues_of(output: Str) -> List<Text> { diagnose(:exited(1), output, "/scratch/run").clues }
+
+fn are_alike(a: Str, b: Str) -> Bool {
+  diagnose(:exited(1), a, "/scratch/first").symptom
+    == diagnose(:exited(1), b, "/scratch/second").symptom
+}
+
+expect clues_of("").is_empty()
+expect clues_of("starting\nno route\n\n") == ["no route"]
+expect clues_of("starting\nError: no route\nclosing\ndone") == ["Error: no route", "done"]
+expect clues_of("\u{1b}[1;31mFAIL\u{1b}[0m\tcart\r\n") == ["FAIL cart"]
+expect clues_of("10%\r50%\rstuck\n") == ["stuck"]
+expect clues_of("bell\u{7}") == ["bell\u{fffd}"]
+expect clues_of("can't open /scratch/run/db") == ["can't open $FLAKY_DIR/db"]
+expect clues_of("error 1\nerror 2\nerror 3") == ["error 3"]
+
+test "what differs from run to run doesn't split a group" {
+  (a, b) = each(
+    ("FAIL in 0.53s", "FAIL in 912µs"),
+    ("== 1 failed in 9.1s ==", "= 1 failed in 10.2s ="),
+    ("error: 127.0.0.1:4100 refused", "error: 127.0.0.1:52811 refused"),
+    ("error: db.local:4100 refused", "error: db.local:52811 refused"),
+    ("fault at 0x7ffe12ab", "fault at 0x55aa00"),
+    ("no job 1b9d6bcd-bbfd-4b2d", "no job 6ec0bd7f-11c0-43da"),
+    ("no /scratch/first/tmp.XqRtZw/db", "no /scratch/second/tmp.a8Kp0c/db"),
+    ("no /scratch/first/tmpk_wq/db", "no /scratch/second/tmp3zz_/db"),
+    ("worker a\nerror: full\nbye", "worker b\nerror: full\nbye"),
+    ("error: left\nerror: right\nbye", "error: right\nerror: left\nbye"),
+    ("第3次超时", "第14次超时"),
+  )
+
+  expect are_alike(a, b)
+}
+
+test "different complaints are different groups" {
+  (a, b) = each(
+    ("no route", "disk full"),
+    ("KeyError: 'cart'\nFAILED (errors=1)", "KeyError: 'user'\nFAILED (errors=1)"),
+    ("  cart_test.go:41: got 3\nFAIL", "  cart_test.go:58: got 3\nFAIL"),
+    ("panicked at src/a.rs:10:5:\nFAILED", "panicked at src/a.rs:31:5:\nFAILED"),
+    ("no /scratch/first/cart", "no /scratch/second/user"),
+    ("第3次超时", "第3次断开"),
+  )
+
+  expect not are_alike(a, b)
+}
+
+fn check_clues_are_short_and_safe(output: [u8]) {
+  clues = diagnose(:hung, output, "/scratch/run").clues
+  expect clues.size <= max_clues
+  expect clues.all(clue => clue.char_count() <= max_line_bytes)
+  expect clues.all(clue => not clue.char_list().any(c => c.is_unsafe_to_print()))
+}
+
+test "any bytes give clues that are short and safe to print" (output: List<u8>) {
+  check_clues_are_short_and_safe(output)
+}
+
+test "so do pieces that the scanner looks for, in any order" (picks: List<u8>) {
+  pieces = ["\u{1b}", "[", "m", "\r", "\n", "tmp", ".", "rs", ":", "7", "é", " ", "error"]
+  check_clues_are_short_and_safe(picks.map(pick => pieces[Int(pick) % pieces.size]).join(""))
+}
+
+test "so does a flood of long complaints" {
+  check_clues_are_short_and_safe(List.filled_by(400, i => "error {"é".repeat(i)}\n").join(""))
+}
