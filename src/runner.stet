@@ -1,0 +1,109 @@
+// Runs the test once, in a fresh folder, and leaves none of its files or processes behind.
+import exec
+import io
+import system
+import ./clues
+import ./outcome { Ending, Outcome }
+import ./seeds { Seed }
+
+// With no `start_in`, a run starts in its fresh folder.
+pub data Test { program: Text, arguments: List<Text>, start_in: Path?, timeout: Duration }
+
+// The test didn't start, so there's no result to count.
+pub data CannotStart { program: Text, reason: system.FsError? }
+
+pub CannotStart is Shown {
+  fn text(self) -> LogLine {
+    if @reason is some(reason) {
+      "can't run {@program}: {reason}"
+    } else {
+      "can't run {@program}: it isn't a binary, and has no #! line"
+    }
+  }
+}
+
+// How long a run has to clean up, between SIGTERM and SIGKILL.
+const grace = 2s
+
+// A test may print without end, so only this much is searched for clues.
+const kept_output_bytes = 1 << 20
+
+pub fn run_once(test_to_run: Test, seed: Seed) -> Outcome {
+  var tail = List<u8>()
+  (status, folder) = run_in_fresh_folder(test_to_run, seed, chunk => {
+    tail.extend(chunk)
+    if tail.size > 2 * kept_output_bytes { tail.remove_range(0, tail.size - kept_output_bytes) }
+  })
+
+  outcome_of(status, tail.last_items(kept_output_bytes), folder) catch e {
+    fail CannotStart { program: test_to_run.program, reason: e.reason }
+  }
+}
+
+data NotStarted { reason: system.FsError? }
+
+fn outcome_of(status: exec.ExitStatus, output: [u8], folder: Str) -> Outcome {
+  // Only exit code 0 passes, and a hang is a failure.
+  claim (succeeds and result is :passed) == (status is :exited(0))
+  claim if status is :timed_out | :needs_terminal | :killed(_) { succeeds and result is :failed(_) }
+  claim if status is :exited(code) and code != 0 { succeeds and result is :failed(_) }
+  claim if status is :canceled { succeeds and result is :interrupted }
+
+  ending: Ending = match status {
+    :exited(0) => return :passed
+    :exited(code) => :exited(code)
+    :killed(signal) => :killed(signal)
+    :timed_out => :hung
+    :needs_terminal => :needed_terminal
+    :canceled | :failed(:canceled) => return :interrupted
+    :not_runnable => fail NotStarted { reason: none }
+    :failed(reason) => fail NotStarted { reason }
+    :too_large => panic("the output has no limit")
+  }
+
+  :failed(clues.diagnose(ending, output, folder))
+}
+
+// Returns how the run ended, and the name that its folder had.
+fn run_in_fresh_folder(
+  test_to_run: Test,
+  seed: Seed,
+  on_output: fn([u8]),
+) -> (exec.ExitStatus, Text) {
+  arguments = test_to_run.arguments.map(argument => argument.replace("\{seed}", "{seed}"))
+  command = exec.any_program(locate(test_to_run.program), arguments)
+
+  io.with_temp_folder(fresh => {
+    folder = io.real_path(fresh)
+    options = exec.Start {
+      error: :same_as_output,
+      folder: test_to_run.start_in else fresh,
+      // When the test ends, so does everything that it started, even in another session.
+      group: :tree(0s),
+      env: [
+        exec.Variable { name: "FLAKY_SEED", value: "{seed}" },
+        exec.Variable { name: "FLAKY_DIR", value: folder },
+        exec.Variable { name: "TMPDIR", value: folder },
+      ],
+    }
+
+    stop = exec.StopOptions { grace }
+    ran = exec.run_streaming(
+      command,
+      options,
+      test_to_run.timeout,
+      stop: stop,
+      on_output: on_output,
+    ) catch e {
+      e.result
+    }
+
+    (ran.status, folder)
+  })
+}
+
+// A relative path means what it did in the user's shell, wherever the run starts.
+fn locate(program: Str) -> Text {
+  is_relative = program.contains("/") and not program.starts_with("/")
+  if is_relative { "{io.real_path(".")}/{program}" } else { program }
+}

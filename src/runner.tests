@@ -1,0 +1,56 @@
+import clock { FakeRandom }
+import exec { FakeExec, FakeStreams, Script, Scripts }
+import system { Disks, FakeDisk, FakeEnv }
+import unix { FakeProcess }
+
+fn disk() -> FakeDisk {
+  var fake = FakeDisk.new()
+  fake.files["/tmp/other"] = []
+  fake
+}
+
+with Env = FakeEnv { vars: Map(), arguments: [] },
+  Fs, Disk, Disks, FileInfo, FileControl = disk(),
+  Exec, Scripts = FakeExec.new(),
+  Net = FakeStreams.new(),
+  Process = FakeProcess.new(),
+  Random = FakeRandom.new()
+
+fn run_check() -> Outcome {
+  run_once(Test { program: "check", arguments: ["--seed=\{seed}"], start_in: none, timeout: 1m }, 7)
+}
+
+fn outcome_with(script: Script) -> Text {
+  Exec.register("check", script)
+  match run_check() {
+    :passed => "passed"
+    :interrupted => "interrupted"
+    :failed(failure) => "{failure.symptom.ending.describe()}: {failure.clues.join("|")}"
+  }
+}
+
+expect outcome_with(Script { steps: [:stdout("error"), :sleep(59s)] }) == "passed"
+expect outcome_with(Script { steps: [:stderr("no route\n")], code: 3 }) == "exit code 3: no route"
+expect outcome_with(Script { steps: [:stdout("waiting"), :sleep(61s)] }) == "hung: waiting"
+expect outcome_with(Script { steps: [:sleep(24h)], ignores_signals: true }) == "hung: "
+
+test "the end of a long output is what's searched" {
+  flood = "error: early\n" + "working\n".repeat(400_000)
+  expect outcome_with(Script { steps: [:stdout(flood), :stdout("late")], code: 1 })
+    == "exit code 1: late"
+}
+
+test "each run gets its seed, and a folder of its own that's removed afterward" {
+  _ = outcome_with(Script {})
+  _ = run_check()
+  expect Exec.calls[0] == ["check", "--seed=7"]
+  expect Exec.start_settings[0].env[0].value == "7"
+  expect Exec.start_settings[0].folder?.display() != Exec.start_settings[1].folder?.display()
+  expect io.list_names("/tmp") == ["other"]
+}
+
+test "a test that can't start is neither a pass nor a failure" {
+  expect run_check() fails CannotStart { reason: some(:missing), .. }
+  Exec.register("check", Script { runnable: false })
+  expect run_check() fails CannotStart { reason: none, .. }
+}
