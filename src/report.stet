@@ -1,0 +1,79 @@
+// The report that's printed at the end.
+import ./streaks
+import ./tally { Group, Tally }
+import ./plan { Plan }
+
+const seeds_per_line = 8
+
+pub fn write(asked: Plan, counted: Tally) -> Text {
+  var lines = verdict_lines(asked, counted) + [runs_line(counted)] + streak_lines(counted)
+
+  // The commonest failure comes first.
+  for index, entry in counted.groups.entry_list().sorted_by(entry => -entry.value.seeds.size) {
+    times = entry.value.seeds.size.with_noun("run", "runs")
+    lines.append(["", "Failure {index + 1}: {entry.key.ending.describe()}, in {times}"])
+    lines.append(group_lines(entry.value))
+  }
+
+  lines.join("\n") + "\n"
+}
+
+fn verdict_lines(asked: Plan, counted: Tally) -> List<Text> {
+  passes = counted.sprt.passes_to_accept().with_noun("more pass", "more passes")
+  what_it_takes = "  It would take {passes} in a row to be acceptable."
+  match counted.sprt.verdict() {
+    some(:acceptable) => [
+      "Verdict: acceptable",
+      "  A test that fails {asked.unacceptable} or more of its runs gets this verdict at most {asked.beta} of the time.",
+    ]
+    some(:unacceptable) => [
+      "Verdict: unacceptable",
+      "  A test that fails {asked.acceptable} or less of its runs gets this verdict at most {asked.alpha} of the time.",
+    ]
+    some(:undecided) => ["Verdict: undecided, as the budget ended first", what_it_takes]
+    none => ["Verdict: none, as the runs were cut short", what_it_takes]
+  }
+}
+
+fn runs_line(counted: Tally) -> Text {
+  line = "Runs: {counted.runs()} counted, {counted.passes} passed, {counted.failures()} failed"
+  if counted.failures() == 0 { return line }
+  "{line} ({percentage(F64(counted.failures()) / F64(counted.runs()))})"
+}
+
+// Keeps three digits, so that a rare failure doesn't show as 0%.
+fn percentage(fraction: F64) -> Text {
+  places = (-fraction.log10().floor()).to_int(0, 20) else panic("it's at least one in a billion")
+  "{(fraction * 100.0).to_fixed(places).without_trailing_zeros()}%"
+}
+
+fn streak_lines(counted: Tally) -> List<Text> {
+  found = streaks.examine(counted.sprt.failed) else {
+    reason = if counted.failures() == 0 { "no failures" } else { "no passes" }
+    return ["Streaks: can't tell, with {reason}"]
+  }
+
+  chance = if found.chance < 0.001 { "p < 0.001" } else { "p = {found.chance.to_fixed(3)}" }
+  details = "  The failures came in {found.count.with_noun("streak", "streaks")}, the longest of "
+    + "{found.longest}. Chance would give about {found.expected.to_fixed(1)} ({chance})."
+  match found.finding {
+    :too_few => ["Streaks: can't tell, with so few results"]
+    :scattered => ["Streaks: no sign of them", details]
+    :streaky => [
+      "Streaks: yes",
+      details,
+      "  Look for something that outlasts a run, such as load, a port or a shared file.",
+      "  A verdict assumes that runs are independent, so trust it less.",
+    ]
+  }
+}
+
+fn group_lines(group: Group) -> List<Text> {
+  var lines = group.clues.map(clue => "  | {clue}")
+  if lines.is_empty() { lines.push("  It printed nothing.") }
+  for seeds in group.seeds.chunks(seeds_per_line) {
+    lines.push("  Seeds: {seeds.map(seed => "{seed}").join(" ")}")
+  }
+
+  lines
+}

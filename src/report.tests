@@ -1,0 +1,80 @@
+import ./clues
+import ./outcome { Outcome }
+import ./rate { percent }
+
+// Each letter is a run: a dot passes, H hangs and F exits with 1. The seeds count from 1.
+fn report_of(acceptable: Int, unacceptable: Int, results: Str) -> Text {
+  asked = Plan {
+    acceptable: percent(acceptable),
+    unacceptable: percent(unacceptable),
+    alpha: percent(5),
+    beta: percent(10),
+    budget: 30,
+  }
+
+  var counted = Tally.new(asked)
+  for index, letter in results.bytes {
+    if counted.sprt.verdict() is not none { panic("the results go past the verdict") }
+    result: Outcome = match letter {
+      'H' => :failed(clues.diagnose(:hung, "", "/scratch"))
+      'F' => :failed(clues.diagnose(:exited(1), "error: run {index + 1} lost\nbye", "/scratch"))
+      else => :passed
+    }
+
+    counted.record(index + 1, result)
+  }
+
+  write(asked, counted)
+}
+
+test "an acceptable test" {
+  expect report_of(0, 50, "....") == """
+    Verdict: acceptable
+      A test that fails 50% or more of its runs gets this verdict at most 10% of the time.
+    Runs: 4 counted, 4 passed, 0 failed
+    Streaks: can't tell, with no failures
+
+    """
+}
+
+test "an unacceptable test, with its commonest failure first" {
+  expect report_of(5, 20, "H.F.F") == """
+    Verdict: unacceptable
+      A test that fails 5% or less of its runs gets this verdict at most 5% of the time.
+    Runs: 5 counted, 2 passed, 3 failed (60%)
+    Streaks: can't tell, with so few results
+
+    Failure 1: exit code 1, in 2 runs
+      | error: run 3 lost
+      | bye
+      Seeds: 3 5
+
+    Failure 2: hung, in 1 run
+      It printed nothing.
+      Seeds: 1
+
+    """
+}
+
+test "an undecided test that fails in streaks" {
+  expect report_of(30, 40, ".....HHHHH..........HHHHH.....") == """
+    Verdict: undecided, as the budget ended first
+      It would take 14 more passes in a row to be acceptable.
+    Runs: 30 counted, 20 passed, 10 failed (33.3%)
+    Streaks: yes
+      The failures came in 2 streaks, the longest of 5. Chance would give about 7.0 (p < 0.001).
+      Look for something that outlasts a run, such as load, a port or a shared file.
+      A verdict assumes that runs are independent, so trust it less.
+
+    Failure 1: hung, in 10 runs
+      It printed nothing.
+      Seeds: 6 7 8 9 10 21 22 23
+      Seeds: 24 25
+
+    """
+}
+
+expect report_of(30, 40, "").starts_with("Verdict: none, as the runs were cut short\n")
+expect report_of(30, 40, "F..F..F..F..").contains("Streaks: no sign of them\n")
+expect report_of(0, 40, "F").contains("1 failed (100%)\nStreaks: can't tell, with no passes\n")
+expect percentage(1.0 / 30_000.0) == "0.00333%"
