@@ -10,15 +10,18 @@ import ./seeds { Seed }
 pub data Test { program: Text, arguments: List<Text>, start_in: Path?, timeout: Duration }
 
 // The test didn't start, so there's no result to count.
-pub data CannotStart { program: Text, reason: system.FsError? }
+pub data CannotStart { program: Text, folder: Text?, reason: system.FsError? }
 
 pub CannotStart is Shown {
   fn text(self) -> LogLine {
-    if @reason is some(reason) {
-      "can't run {@program}: {reason}"
+    reason: LogLine = if @reason is some(cause) {
+      "{cause}"
     } else {
-      "can't run {@program}: it isn't a binary, and has no #! line"
+      "it isn't a binary, and has no #! line"
     }
+
+    folder = @folder else return "can't run {@program}: {reason}"
+    "can't run {@program} in {folder}: {reason}"
   }
 }
 
@@ -36,7 +39,11 @@ pub fn run_once(test_to_run: Test, seed: Seed) -> Outcome {
   })
 
   outcome_of(status, tail.last_items(kept_output_bytes), folder) catch e {
-    fail CannotStart { program: test_to_run.program, reason: e.reason }
+    fail CannotStart {
+      program: test_to_run.program,
+      folder: test_to_run.start_in?.display(),
+      reason: e.reason,
+    }
   }
 }
 

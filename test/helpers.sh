@@ -1,0 +1,37 @@
+# Helpers for the scripts in this folder. Those run in an empty folder, with the built tool in $PROGRAM.
+
+mkdir scratch
+export TMPDIR="$PWD/scratch" HERE="$PWD"
+
+fail() {
+  echo "$*"
+  exit 1
+}
+
+# Runs a command, saves what it prints in the files out and err, and checks its exit code.
+expect_exit() {
+  expected_code=$1
+  shift
+  code=0
+  "$@" > out 2> err || code=$?
+  [ "$code" = "$expected_code" ] || fail "$*: exit code $code, not $expected_code: $(cat out err)"
+}
+
+expect_text() {
+  grep -qF -- "$2" "$1" || fail "expected '$2' in $1, but got: $(cat "$1")"
+}
+
+# Takes a file of process ids.
+expect_gone() {
+  for pid in $(cat "$1"); do
+    if kill -0 "$pid" 2> /dev/null; then fail "process $pid is still there"; fi
+  done
+}
+
+expect_no_folders_left() {
+  [ -z "$(ls -A scratch)" ] || fail "left behind: $(ls -A scratch)"
+}
+
+measure() {
+  "$PROGRAM" measure --acceptable 1% --unacceptable 5% "$@"
+}
