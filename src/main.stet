@@ -1,6 +1,8 @@
 // flaky: repeats a test until it can say whether its failure rate is acceptable.
 import cli
 import io
+import sockets
+import tasks
 import ./plan { Budget, Plan }
 import ./rate { Rate }
 import ./report
@@ -46,6 +48,9 @@ type Timeout = Duration where it > 0s, "has to be above 0s"
 // A wrong command line exits with this too.
 const trouble_code: u8 = 2
 
+// After a signal, this is how long there is to stop the run, remove its folder and report.
+const shutdown_time = 30s
+
 table exit_code_of(verdict: Verdict) -> u8 {
   :acceptable   => 0
   :unacceptable => 1
@@ -74,7 +79,8 @@ fn measure(options: Measure) -> u8 {
     if counted.runs() == 0 { return trouble_code }
   }
 
-  io.write_stdout(report.write(asked, counted)) catch e {
+  // The runs so far are reported after a signal too.
+  tasks.uncanceled(forever, () => io.write_stdout(report.write(asked, counted))) catch e {
     return io.report(trouble_code, "flaky: the report was lost: {e}")
   }
 
@@ -83,7 +89,12 @@ fn measure(options: Measure) -> u8 {
 
 fn main() -> u8 {
   command = cli.read<Flaky>("flaky") catch e { return cli.report(e) }
-  match command {
-    :measure(options) => measure(options)
-  }
+  (exit_code, received) = sockets.until_signal(session.stop_signals, shutdown_time, () => {
+    match command {
+      :measure(options) => measure(options)
+    }
+  })
+
+  if received is some(signal) { Signals.exit_with_signal(signal) }
+  exit_code
 }

@@ -1,6 +1,8 @@
 // These tests run the real main on a simulated machine. The scripts in test/ use real processes.
 import exec { Script }
-import server/scenarios { CommandResult, run_command }
+import tasks
+import unix
+import server/scenarios { CommandResult, run_command, start_command }
 
 with scenarios
 
@@ -87,5 +89,51 @@ test "a wrong command line runs nothing" {
   with_tool(() => {
     ran = run_command("measure {options} check")
     expect ran.exit_code == 2 and ran.stderr.contains(complaint) and Exec.calls.is_empty()
+  })
+}
+
+test "a signal ends the runs, and the one that it interrupts doesn't count" {
+  signal: unix.SignalKind = each(:int, :term, :hup, :quit)
+  ignores_signals = each(false, true)
+  with_tool(() => {
+    Exec.register("check", Script { steps: [:sleep(10s)], ignores_signals })
+    Exec.register_once("check", Script { steps: [:sleep(10s)], code: 1 })
+    process = start_command(measure_check)
+    _ = tasks.sleep(35s)
+    process.signal(signal)
+    expect process.wait_for_exit(10s) == Int(signal.exit_code())
+    expect process.stdout().starts_with("Verdict: none")
+    expect process.stdout().contains("Runs: 3 counted, 2 passed, 1 failed")
+    expect Exec.calls.size == 4
+  })
+}
+
+test "a run doesn't count if the signal reached it just before it reached this program" {
+  with_tool(() => {
+    Exec.register_once("check", Script { steps: [:sleep(10s)], code: 143 })
+    process = start_command(measure_check)
+    _ = tasks.sleep(10.1s)
+    process.signal(:term)
+    expect process.wait_for_exit(10s) == 143
+    expect process.stdout().contains("Runs: 0 counted")
+  })
+}
+
+test "a run that's terminated by itself is a failure" {
+  with_tool(() => {
+    Exec.register("check", Script { code: 143 })
+    expect run_command(measure_check).stdout.contains("exit code 143, in 2 runs")
+  })
+}
+
+test "a run that was suspended doesn't count, and doesn't use up the budget" {
+  with_tool(() => {
+    Exec.register_once("check", Script { steps: [:sleep(24h)] })
+    process = start_command("measure --acceptable 1% --unacceptable 5% --budget 2 check")
+    _ = tasks.sleep(1s)
+    process.signal(:cont)
+    expect process.wait_for_exit(1h) == 3
+    expect process.stdout().contains("Runs: 2 counted, 2 passed, 0 failed")
+    expect Exec.calls.size == 3
   })
 }
