@@ -2,11 +2,13 @@
 import cli
 import io
 import sockets
+import system
 import tasks
 import ./plan { Budget, Plan }
 import ./rate { Rate }
 import ./report
 import ./runner { Test }
+import ./seeds { Seed }
 import ./session
 import ./sprt { Verdict }
 import ./tally { Tally }
@@ -15,17 +17,18 @@ import ./tally { Tally }
 // seed, which is in FLAKY_SEED and replaces {seed} in the arguments.
 type Flaky =
   | measure(Measure)  // repeat a test until there's a verdict
+  | replay(Replay)    // run a test once with a seed, and show its output
 
 Flaky is cli.Cli
 
 data Measure {
-  acceptable: Rate,               // a failure rate that you can live with, such as 1%
-  unacceptable: Rate,             // a higher one that you can't, such as 5%
-  budget: Budget,                 // the most runs to count
-  alpha: Risk = rate.percent(5),  // the risk of rejecting an acceptable test
-  beta: Risk = rate.percent(5),   // the risk of accepting an unacceptable test
-  timeout: Timeout = 5m,          // a run that takes longer has hung
-  start_in: cli.File?,            // start each run here, and not in its empty folder
+  acceptable: Rate,                           // a failure rate that you can live with, such as 1%
+  unacceptable: Rate,                         // a higher one that you can't, such as 5%
+  budget: Budget,                             // the most runs to count
+  alpha: Risk = rate.percent(5),              // the risk of rejecting an acceptable test
+  beta: Risk = rate.percent(5),               // the risk of accepting an unacceptable test
+  timeout: Timeout = runner.default_timeout,  // a run that takes longer has hung
+  start_in: cli.File?,                        // start each run here, and not in its empty folder
   program: cli.Setting,
   arguments: cli.Rest,
 } where acceptable.is_below(unacceptable), "--acceptable has to be below --unacceptable"
@@ -36,6 +39,22 @@ Measure is cli.Cli {
   budget as "--budget RUNS"
   alpha as "--alpha RATE"
   beta as "--beta RATE"
+  timeout as "--timeout DURATION"
+  start_in as "--in FOLDER"
+  program as "PROGRAM"
+  arguments as "ARGUMENT"
+}
+
+data Replay {
+  seed: Seed,                                 // a seed from a report
+  timeout: Timeout = runner.default_timeout,  // a run that takes longer has hung
+  start_in: cli.File?,                        // start the run here, and not in its empty folder
+  program: cli.Setting,
+  arguments: cli.Rest,
+}
+
+Replay is cli.Cli {
+  seed as "--seed SEED"
   timeout as "--timeout DURATION"
   start_in as "--in FOLDER"
   program as "PROGRAM"
@@ -79,12 +98,35 @@ fn measure(options: Measure) -> u8 {
     if counted.runs() == 0 { return trouble_code }
   }
 
+  text = report.write(asked, counted) + report.advice(test_to_run, counted)
+
   // The runs so far are reported after a signal too.
-  tasks.uncanceled(forever, () => io.write_stdout(report.write(asked, counted))) catch e {
+  tasks.uncanceled(forever, () => io.write_stdout(text)) catch e {
     return io.report(trouble_code, "flaky: the report was lost: {e}")
   }
 
   if counted.sprt.verdict() is some(verdict) { exit_code_of(verdict) } else { trouble_code }
+}
+
+fn replay(options: Replay) -> u8 {
+  test_to_run = Test {
+    program: options.program.text(),
+    arguments: options.arguments.texts(),
+    start_in: options.start_in?.path(),
+    timeout: options.timeout,
+  }
+
+  ran = runner.run_once(test_to_run, options.seed, chunk => io.write_stdout(chunk)) catch e {
+    return io.report(trouble_code, "flaky: {e}")
+  }
+
+  match ran {
+    :passed => io.report(0, "flaky: passed")
+    :failed(failure) => {
+      io.report(1, "flaky: failed: {system.unquoted_line(failure.symptom.ending.describe())}")
+    }
+    :interrupted => io.report(trouble_code, "flaky: interrupted")
+  }
 }
 
 fn main() -> u8 {
@@ -92,6 +134,7 @@ fn main() -> u8 {
   (exit_code, received) = sockets.until_signal(session.stop_signals, shutdown_time, () => {
     match command {
       :measure(options) => measure(options)
+      :replay(options) => replay(options)
     }
   })
 

@@ -137,3 +137,31 @@ test "a run that was suspended doesn't count, and doesn't use up the budget" {
     expect Exec.calls.size == 3
   })
 }
+
+test "the report's command runs a failure again, with its seed and its time limit" {
+  with_tool(() => {
+    Exec.register("check", Script { steps: [:stdout("connecting\n"), :sleep(2m)] })
+    printed = run_command("{measure_check} 'two words' -s\{seed}").stdout
+    line = printed.lines().first_where(line => line.contains("replay")) else panic("no command")
+    expect run_command(line.trim_prefix("  flaky "))
+      == CommandResult { exit_code: 1, stdout: "connecting\n", stderr: "flaky: failed: hung\n" }
+    expect Exec.calls[2] == ["check", "two words", "-s{seed_of_run(0)}"]
+    expect seed_of_run(2) == seed_of_run(0)
+  })
+}
+
+test "a replay may pass, or not start" {
+  with_tool(() => {
+    expect run_command("replay --seed 7 check") == CommandResult { stderr: "flaky: passed\n" }
+    expect run_command("replay --seed 7 absent").exit_code == 2
+  })
+}
+
+test "if no run passed, the report points out that they started in an empty folder" {
+  with_tool(() => {
+    Exec.register("check", Script { code: 1 })
+    expect run_command(measure_check).stdout.contains("add `--in .`")
+    Exec.register_once("check", Script {})
+    expect not run_command(measure_check).stdout.contains("add `--in .`")
+  })
+}

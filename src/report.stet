@@ -1,7 +1,9 @@
 // The report that's printed at the end.
+import shlex
+import ./plan { Plan }
+import ./runner { Test }
 import ./streaks
 import ./tally { Group, Tally }
-import ./plan { Plan }
 
 const seeds_per_line = 8
 
@@ -16,6 +18,26 @@ pub fn write(asked: Plan, counted: Tally) -> Text {
   }
 
   lines.join("\n") + "\n"
+}
+
+// Says what to do about the failures, if there were any.
+pub fn advice(test_to_run: Test, counted: Tally) -> Text {
+  commonest = counted.groups.values().max_by(group => group.seeds.size) else return ""
+  var text = "\nTo try a seed again:\n  {replay_command(test_to_run, commonest.seeds[0])}\n"
+  if counted.passes == 0 and test_to_run.start_in is none {
+    text.add("\nEach run started in an empty folder. If the test needs this one, add `--in .`\n")
+  }
+
+  text
+}
+
+fn replay_command(test_to_run: Test, seed: Int) -> Text {
+  var words: List<Text> = ["flaky", "replay", "--seed", "{seed}"]
+  if test_to_run.timeout != runner.default_timeout { words.push("--timeout={test_to_run.timeout}") }
+  if test_to_run.start_in is some(folder) { words.push("--in={folder.display()}") }
+  words.append(["--", test_to_run.program])
+  words.append(test_to_run.arguments)
+  words.map(word => shlex.quote(word)).join(" ")
 }
 
 fn verdict_lines(asked: Plan, counted: Tally) -> List<Text> {

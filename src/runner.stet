@@ -9,6 +9,8 @@ import ./seeds { Seed }
 // With no `start_in`, a run starts in its fresh folder.
 pub data Test { program: Text, arguments: List<Text>, start_in: Path?, timeout: Duration }
 
+pub const default_timeout = 5m
+
 // The test didn't start, so there's no result to count.
 pub data CannotStart { program: Text, folder: Text?, reason: system.FsError? }
 
@@ -31,9 +33,10 @@ const grace = 2s
 // A test may print without end, so only this much is searched for clues.
 const kept_output_bytes = 1 << 20
 
-pub fn run_once(test_to_run: Test, seed: Seed) -> Outcome {
+pub fn run_once(test_to_run: Test, seed: Seed, on_output: fn([u8]) fails io.Error) -> Outcome {
   var tail = List<u8>()
   (status, folder) = run_in_fresh_folder(test_to_run, seed, chunk => {
+    on_output(chunk)
     tail.extend(chunk)
     if tail.size > 2 * kept_output_bytes { tail.remove_range(0, tail.size - kept_output_bytes) }
   })
@@ -75,7 +78,7 @@ fn outcome_of(status: exec.ExitStatus, output: [u8], folder: Str) -> Outcome {
 fn run_in_fresh_folder(
   test_to_run: Test,
   seed: Seed,
-  on_output: fn([u8]),
+  on_output: fn([u8]) fails io.Error,
 ) -> (exec.ExitStatus, Text) {
   arguments = test_to_run.arguments.map(argument => argument.replace("\{seed}", "{seed}"))
   command = exec.any_program(locate(test_to_run.program), arguments)
@@ -96,12 +99,8 @@ fn run_in_fresh_folder(
 
     stop = exec.StopOptions { grace }
     ran = exec.run_streaming(
-      command,
-      options,
-      test_to_run.timeout,
-      stop: stop,
-      on_output: on_output,
-    ) catch e {
+      command, options, test_to_run.timeout, none, stop, on_output,
+    ) catch exec.RunError(e) {
       e.result
     }
 

@@ -17,7 +17,8 @@ with Env = FakeEnv { vars: Map(), arguments: [] },
   Random = FakeRandom.new()
 
 fn run_check() -> Outcome {
-  run_once(Test { program: "check", arguments: ["--seed=\{seed}"], start_in: none, timeout: 1m }, 7)
+  check = Test { program: "check", arguments: ["--seed=\{seed}"], start_in: none, timeout: 1m }
+  run_once(check, 7, _ => {})
 }
 
 fn outcome_with(script: Script) -> Text {

@@ -27,7 +27,7 @@ fn repeat_with(test_to_run: Test, edit counted: Tally, resumes: SignalQueue) {
 }
 
 fn attempt(test_to_run: Test, seed: Seed, resumes: SignalQueue) -> Outcome {
-  ran = runner.run_once(test_to_run, seed) catch e {
+  ran = runner.run_once(test_to_run, seed, _ => {}) catch e {
     // Canceling the task also makes its file calls fail, which isn't worth reporting.
     if tasks.is_canceled() { return :interrupted }
     fail e

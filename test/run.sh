@@ -48,6 +48,14 @@ expect_text out '2 counted, 2 passed'
 expect_exit 1 measure --budget 9 sh -c 'echo "error: $(mktemp) is locked by $$" >&2; exit 7'
 expect_text out 'exit code 7, in 2 runs'
 
+# A test that fails for odd seeds fails again by the report's command, as a shell reads it.
+expect_exit 1 measure --budget 900 --beta 0.0001% --timeout 90.5s --in . \
+  sh -c 'echo "it'\''s $0"; [ -f fresh ] && exit $(($0 % 2 * 5))' '{seed}'
+seed=$(sed -n 's/^  Seeds: \([0-9]*\).*/\1/p' out | head -n 1)
+expect_exit 1 eval "$(sed -n 's/^  flaky replay/"$PROGRAM" replay/p' out)"
+expect_text out "it's $seed"
+expect_text err 'failed: exit code 5'
+
 expect_exit 2 measure --budget 9 ./absent
 expect_text err 'no such file or folder'
 expect_exit 2 measure --budget 9 --in absent true
