@@ -165,3 +165,17 @@ test "if no run passed, the report points out that they started in an empty fold
     expect not run_command(measure_check).stdout.contains("add `--in .`")
   })
 }
+
+test "each failure is logged with its seed, and only a terminal gets a status line" {
+  with_tool(() => {
+    Exec.register_once("check", Script { code: 4 })
+    expect run_command("measure --acceptable 1% --unacceptable 5% --budget 3 check").stderr
+      == "flaky: run 1 failed with seed {seed_of_run(0)}: exit code 4\n"
+
+    process = start_command(measure_check, has_terminal: true)
+    _ = tasks.sleep(15s)
+    expect process.terminal_output().ends_with("run 2 of 100: 0 failed, 72 more to pass")
+    expect process.wait_for_exit(1h) == 0
+    expect process.terminal_output().contains("\r\u{1b}[KVerdict: acceptable")
+  })
+}

@@ -3,6 +3,7 @@ import sockets { SignalQueue }
 import tasks
 import unix
 import ./outcome { Outcome }
+import ./progress
 import ./runner { Test }
 import ./seeds { Seed, Seeds }
 import ./tally { Tally }
@@ -22,17 +23,23 @@ fn repeat_with(test_to_run: Test, edit counted: Tally, resumes: SignalQueue) {
   var fresh_seeds = Seeds.new(Random.below(Int.max_value()))
   while counted.sprt.verdict() is none and not tasks.is_canceled() {
     seed = fresh_seeds.next()
-    counted.record(seed, attempt(test_to_run, seed, resumes))
+    progress.show(counted)
+    ran = attempt(test_to_run, seed, resumes)
+    counted.record(seed, ran)
+    if ran is :failed(failure) { progress.note_failure(counted.runs(), seed, failure) }
   }
 }
 
 fn attempt(test_to_run: Test, seed: Seed, resumes: SignalQueue) -> Outcome {
   ran = runner.run_once(test_to_run, seed, _ => {}) catch e {
+    progress.clear()
+
     // Canceling the task also makes its file calls fail, which isn't worth reporting.
     if tasks.is_canceled() { return :interrupted }
     fail e
   }
 
+  progress.clear()
   if was_stopped_by_signal(ran) { _ = tasks.sleep(signal_lag) }
 
   // After Ctrl-Z the test's clock ran on and nobody read its output, so it might seem to have hung.

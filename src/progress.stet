@@ -1,0 +1,26 @@
+// Shows on standard error how the runs are going.
+import system
+import ./outcome { Failure }
+import ./seeds { Seed }
+import ./tally { Tally }
+
+// On a terminal, shows a line about the next run. It stays until `clear`.
+pub fn show(counted: Tally) {
+  to_accept = counted.sprt.passes_to_accept()
+  draw(
+    "run {counted.runs() + 1} of {counted.sprt.budget}: {counted.failures()} failed, {to_accept} more to pass"
+  )
+}
+
+pub fn clear() { draw("") }
+
+// This goes to a log as well, so that the seed is known even if the program is killed.
+pub fn note_failure(run_number: Int, seed: Seed, failure: Failure) {
+  ending = system.unquoted_line(failure.symptom.ending.describe())
+  Log.line("flaky: run {run_number} failed with seed {seed}: {ending}")
+}
+
+fn draw(line: Str) {
+  // The runs go on if the terminal has gone.
+  if Terminal.is_terminal(:error) { _ = Stderr.write("\r\u{1b}[K{line}") }
+}
