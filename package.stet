@@ -5,4 +5,5 @@ limits src/main.stet
   may read ., $--in
   may edit $TMPDIR, /tmp
   may run anything
-  only src/runner may use programs, files
+  only src/runner may use programs
+  only src/runner, src/scratch may use files

@@ -4,6 +4,7 @@ import io
 import system
 import ./clues
 import ./outcome { Ending, Outcome }
+import ./scratch
 import ./seeds { Seed }
 
 // With no `start_in`, a run starts in its fresh folder.
@@ -83,7 +84,7 @@ fn run_in_fresh_folder(
   arguments = test_to_run.arguments.map(argument => argument.replace("\{seed}", "{seed}"))
   command = exec.any_program(locate(test_to_run.program), arguments)
 
-  io.with_temp_folder(fresh => {
+  scratch.with_folder(fresh => {
     folder = io.real_path(fresh)
     options = exec.Start {
       error: :same_as_output,

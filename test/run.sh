@@ -44,6 +44,23 @@ expect_text out 'killed by SIGKILL, in 2 runs'
 expect_exit 3 measure --budget 2 sh -c 'cat && rm -r "$FLAKY_DIR"'
 expect_text out '2 counted, 2 passed'
 
+# Folders that a run has locked are removed too, and nothing that it linked to is changed. Root has
+# to give up its right to ignore permissions, or this would show nothing.
+as_ordinary=
+if [ "$(id -u)" = 0 ] && setpriv --bounding-set -dac_override true 2> /dev/null; then
+  as_ordinary='setpriv --bounding-set -dac_override,-dac_read_search'
+fi
+mkdir -m 555 outside
+expect_exit 0 $as_ordinary "$PROGRAM" replay --seed 1 \
+  sh -c 'mkdir -p a/b && touch a/b/c && ln -s "$HERE/outside" a/link && chmod 0 a/b a .'
+expect_no_folders_left
+
+# If a run swaps its folder for a link, that's reported and left alone.
+expect_exit 0 "$PROGRAM" replay --seed 1 sh -c 'rmdir "$FLAKY_DIR" && ln -s "$HERE/outside" "$FLAKY_DIR"'
+expect_text err "couldn't remove"
+rm scratch/*
+[ "$(stat -c %a outside)" = 555 ] || fail "a link was followed"
+
 # Failures that differ only in their folder and their numbers are one group.
 expect_exit 1 measure --budget 9 sh -c 'echo "error: $(mktemp) is locked by $$" >&2; exit 7'
 expect_text out 'exit code 7, in 2 runs'
