@@ -2,8 +2,9 @@ stet 55 sha384:26ddffcae810c9e652173bd82c143449b901fbec22662ef3d37be99e9c436ea6b
 
 // All that this program may access. If its code needs more, stet check says what to add.
 limits src/main.stet
-  may read ., $--in
-  may edit $TMPDIR, /tmp
+  // It only changes its own folders in $TMPDIR. But a list of folders would refuse a $TMPDIR or an
+  // --in that's a link below /tmp, as in a CI job's workspace.
+  may edit anything
   may run anything
   only src/runner may use programs
   only src/runner, src/scratch may use files

@@ -22,6 +22,12 @@ expect_exit 0 measure --budget 100 ./fresh '--seed={seed}'
 # With --in, it starts there, and still has an empty folder.
 expect_exit 3 measure --budget 2 --in . sh -c '[ -f fresh ] && mkdir "$TMPDIR/once"'
 expect_text out '2 counted, 2 passed'
+ln -s /usr linked
+expect_exit 0 "$PROGRAM" replay --seed 1 --in linked test -d bin
+
+# TMPDIR may be a relative path, and a link.
+ln -s scratch linked-scratch
+expect_exit 0 env TMPDIR=linked-scratch "$PROGRAM" replay --seed 1 sh -c '[ -d "$TMPDIR" ]'
 
 # A hang is a failure, even if it ignores SIGTERM, or answers it with exit code 0.
 expect_exit 1 measure --budget 9 --timeout 1s sh -c 'trap "" TERM; echo $$ >> "$HERE/pids"; sleep 30'
