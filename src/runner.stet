@@ -39,16 +39,23 @@ pub fn run_once(test_to_run: Test, seed: Seed, on_output: fn([u8]) fails io.Erro
   (status, folder) = run_in_fresh_folder(test_to_run, seed, chunk => {
     on_output(chunk)
     tail.extend(chunk)
-    if tail.size > 2 * kept_output_bytes { tail.remove_range(0, tail.size - kept_output_bytes) }
+    if tail.size > 2 * kept_output_bytes { tail.remove_range(0, kept_output_bytes / 2) }
   })
 
-  outcome_of(status, tail.last_items(kept_output_bytes), folder) catch e {
+  outcome_of(status, last_lines(tail), folder) catch e {
     fail CannotStart {
       program: test_to_run.program,
       folder: test_to_run.start_in?.display(),
       reason: e.reason,
     }
   }
+}
+
+// A line that the limit cuts in two would look like a different complaint each time.
+fn last_lines(output: [u8]) -> [u8] {
+  if output.size <= kept_output_bytes { return output }
+  (cut_line, rest) = output.last_items(kept_output_bytes).cut('\n')
+  if rest is some(lines) and not lines.is_empty() { lines } else { cut_line }
 }
 
 data NotStarted { reason: system.FsError? }

@@ -41,6 +41,13 @@ test "the end of a long output is what's searched" {
     == "exit code 1: late"
 }
 
+test "a complaint that the limit cuts in two isn't a clue" {
+  flood = "retry after error\n".repeat(each(60_000, 150_000))
+  last = "bye" + "!".repeat(each(0, 3, 6, 9, 12, 15))
+  expect outcome_with(Script { steps: [:stdout(flood), :stdout(last)], code: 1 })
+    == "exit code 1: retry after error|{last}"
+}
+
 test "each run gets its seed, and a folder of its own that's removed afterward" {
   _ = outcome_with(Script {})
   _ = run_check()

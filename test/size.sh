@@ -1,0 +1,24 @@
+#!/bin/sh
+# Runs the built program on a lot of output, and for a lot of runs.
+set -eu
+. "$(dirname "$0")/helpers.sh"
+
+# A gigabyte of output isn't kept. The test reads the program's peak memory as it ends.
+expect_exit 3 sh -c 'echo $$ > pid; exec "$0" "$@"' \
+  "$PROGRAM" measure --acceptable 1% --unacceptable 5% --budget 1 sh -c '
+    yes "still working" | head -n 75000000
+    grep VmHWM "/proc/$(cat "$HERE/pid")/status" > "$HERE/peak"
+    echo "error: gave up"
+    exit 1'
+expect_text out '| error: gave up'
+[ "$(tr -cd 0-9 < peak)" -lt 100000 ] || fail "it took too much memory: $(cat peak)"
+
+# No descriptor leaks from one run to the next, and every failure's seed is reported.
+ulimit -n 64
+expect_exit 3 "$PROGRAM" measure --acceptable 50% --unacceptable 50.001% --budget 2000 \
+  sh -c 'exit $((FLAKY_SEED % 3))'
+passes=$(sed -n 's/^Runs: 2000 counted, \([0-9]*\) passed.*/\1/p' out)
+seeds=$(sed -n 's/^  Seeds: //p' out | wc -w)
+[ $((passes + seeds)) = 2000 ] || fail "$passes passes and $seeds seeds don't add up to 2000"
+[ "$(grep -c '^Failure' out)" = 2 ] || fail "expected two ways of failing"
+expect_no_folders_left
