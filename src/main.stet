@@ -98,7 +98,9 @@ fn measure(options: Measure) -> u8 {
     if counted.runs() == 0 { return trouble_code }
   }
 
-  text = report.write(asked, counted) + report.advice(test_to_run, counted)
+  // The advice repeats the user's arguments, which needn't be UTF-8.
+  advice = system.raw_name_bytes(report.advice(test_to_run, counted))
+  text = concat([report.write(asked, counted), advice])
 
   // The runs so far are reported after a signal too.
   tasks.uncanceled(forever, () => io.write_stdout(text)) catch e {

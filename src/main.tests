@@ -161,6 +161,8 @@ test "if no run passed, the report points out that they started in an empty fold
   with_tool(() => {
     Exec.register("check", Script { code: 1 })
     expect run_command(measure_check).stdout.contains("add `--in .`")
+    expect not run_command("measure --budget 2 --acceptable 1% --unacceptable 2% check").stdout
+      .contains("add `--in .`")
     Exec.register_once("check", Script {})
     expect not run_command(measure_check).stdout.contains("add `--in .`")
   })

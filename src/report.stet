@@ -24,7 +24,8 @@ pub fn write(asked: Plan, counted: Tally) -> Text {
 pub fn advice(test_to_run: Test, counted: Tally) -> Text {
   commonest = counted.groups.values().max_by(group => group.seeds.size) else return ""
   var text = "\nTo try a seed again:\n  {replay_command(test_to_run, commonest.seeds[0])}\n"
-  if counted.passes == 0 and test_to_run.start_in is none {
+  always_fails = counted.passes == 0 and counted.sprt.verdict() is some(:unacceptable)
+  if always_fails and test_to_run.start_in is none {
     text.add("\nEach run started in an empty folder. If the test needs this one, add `--in .`\n")
   }
 
@@ -32,12 +33,12 @@ pub fn advice(test_to_run: Test, counted: Tally) -> Text {
 }
 
 fn replay_command(test_to_run: Test, seed: Int) -> Text {
-  var words: List<Text> = ["flaky", "replay", "--seed", "{seed}"]
-  if test_to_run.timeout != runner.default_timeout { words.push("--timeout={test_to_run.timeout}") }
-  if test_to_run.start_in is some(folder) { words.push("--in={folder.display()}") }
-  words.append(["--", test_to_run.program])
-  words.append(test_to_run.arguments)
-  words.map(word => shlex.quote(word)).join(" ")
+  var line = "flaky replay --seed {seed}"
+  if test_to_run.timeout != runner.default_timeout { line.add(" --timeout={test_to_run.timeout}") }
+  if test_to_run.start_in is some(folder) { line.add(" --in={shlex.quote(folder.display())}") }
+  line.add(" -- {shlex.quote(test_to_run.program)}")
+  for argument in test_to_run.arguments { line.add(" {shlex.quote(argument)}") }
+  line
 }
 
 fn verdict_lines(asked: Plan, counted: Tally) -> List<Text> {

@@ -79,6 +79,11 @@ expect_exit 1 eval "$(sed -n 's/^  flaky replay/"$PROGRAM" replay/p' out)"
 expect_text out "it's $seed"
 expect_text err 'failed: exit code 5'
 
+# That command has the arguments' own bytes.
+latin1=$(printf 'caf\351')
+expect_exit 1 measure --budget 9 false "$latin1"
+LC_ALL=C expect_text out "$latin1"
+
 expect_exit 2 measure --budget 9 ./absent
 expect_text err 'no such file or folder'
 expect_exit 2 measure --budget 9 --in absent true
