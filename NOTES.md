@@ -21,3 +21,26 @@
    group.
 6. Every run gets an empty folder and a seed that no other run had, and none of its files or
    processes are left for the next.
+
+## Other rules
+- A rate has at most nine decimal places as a fraction. A bare `1` is refused, since it may mean 1%.
+- The budget is at most a billion, because seeds don't repeat.
+- Reaching a boundary exactly counts as crossing it, even on the budget's last run.
+- A hung run gets SIGTERM, and SIGKILL two seconds later. It has failed, however it then exits. A run
+  that's stopped for using the terminal has hung too.
+- SIGINT, SIGTERM, SIGHUP and SIGQUIT interrupt the program, which reports and then ends by that
+  signal. A signal that only the test gets is a failure.
+- A run during which the program was suspended, as by Ctrl-Z, is interrupted. Another takes its place.
+- A test that can't be started isn't a failure. The program stops, reports any earlier runs, and exits
+  with 2.
+- A run that exits with 0 passes even if it left processes running.
+- After SIGKILL the run's processes end, but its folder stays. So does anything that can't be removed,
+  with a message.
+- A run's input is empty. It gets the user's variables, except those that begin with `STET_`.
+- A relative program path starts from the user's folder. Relative paths in the arguments start from
+  the run's.
+- Complaints are the last line of output, and lines with a word such as "error" or a source file and
+  line number. Up to 12 are taken from the last MiB. A group shows those of its first run.
+- Failures are streaky if the one-sided exact runs test gives p <= 0.05. If no order of the results
+  could have, the report says that it can't tell.
+- Each failure and its seed go to standard error at once. A terminal also gets a status line.

@@ -5,7 +5,11 @@ import ./outcome { Ending, Failure, Symptom }
 
 // Test runners sum up at the end, so these keep the last complaints and the start of each.
 const max_clues = 12
-const max_line_bytes = 300
+const max_clue_bytes = 300
+
+// A fingerprint is cut by words, since a longer number would move a cut by bytes to another word.
+const max_searched_bytes = 4096
+const max_fingerprint_words = 40
 
 const trouble_words: List<Text> = [
   "abort", "assert", "deadlock", "error", "exception", "expected", "fail", "fatal", "not ok",
@@ -37,7 +41,7 @@ pub fn diagnose(ending: Ending, output: [u8], folder: Str) -> Failure {
     key = stable_words(line)
     if keys.has(key) { continue }
     keys.push(key)
-    clues.insert(0, line)
+    clues.insert(0, line.first_bytes(max_clue_bytes))
     if clues.size == max_clues { break }
   }
 
@@ -49,7 +53,7 @@ pub fn diagnose(ending: Ending, output: [u8], folder: Str) -> Failure {
 fn tidy(line: Str) -> Text {
   (before, redrawn) = line.trim().cut_last('\r')
   plain = without_colors(redrawn else before).replace("\t", " ")
-  printf.replace_control_chars(plain.trim().first_bytes(max_line_bytes))
+  printf.replace_control_chars(plain.trim().first_bytes(max_searched_bytes))
 }
 
 fn without_colors(line: Str) -> Text {
@@ -114,6 +118,7 @@ fn stable_words(line: Str) -> Text {
     .filter_map(word => {
       if word.is_line_number { word.text } else { stable_part(word.text) }
     })
+    .first_items(max_fingerprint_words)
     .join(" ")
 }
 

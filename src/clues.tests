@@ -27,6 +27,7 @@ test "what differs from run to run doesn't split a group" {
     ("worker a\nerror: full\nbye", "worker b\nerror: full\nbye"),
     ("error: left\nerror: right\nbye", "error: right\nerror: left\nbye"),
     ("第3次超时", "第14次超时"),
+    ("error 7 in" + " some list".repeat(900), "error 7001 in" + " some list".repeat(900)),
   )
 
   expect are_alike(a, b)
@@ -48,7 +49,7 @@ test "different complaints are different groups" {
 fn check_clues_are_short_and_safe(output: [u8]) {
   clues = diagnose(:hung, output, "/scratch/run").clues
   expect clues.size <= max_clues
-  expect clues.all(clue => clue.char_count() <= max_line_bytes)
+  expect clues.all(clue => clue.char_count() <= max_clue_bytes)
   expect clues.all(clue => not clue.char_list().any(c => c.is_unsafe_to_print()))
 }
 
