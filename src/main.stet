@@ -77,6 +77,17 @@ table exit_code_of(verdict: Verdict) -> u8 {
 }
 
 fn measure(options: Measure) -> u8 {
+  // The runs are judged by the rates, the risks and the budget that the user gave, and the report
+  // names those same ones.
+  claim before report.write(asked, counted) {
+    asked.acceptable == options.acceptable
+      and asked.unacceptable == options.unacceptable
+      and asked.alpha == options.alpha
+      and asked.beta == options.beta
+      and asked.budget == options.budget
+      and counted.sprt.follows(asked)
+  }
+
   asked = Plan {
     acceptable: options.acceptable,
     unacceptable: options.unacceptable,

@@ -51,6 +51,25 @@ test "it's undecided when the budget ends first" {
   })
 }
 
+// With rates of 10% and 50%, a failure multiplies the likelihood ratio by 5, and a pass by 5/9.
+test "--alpha sets how soon a test is rejected, and --beta how soon it's accepted" {
+  (risks, code, runs, promise) = each(
+    ("", 1, 2, "10% or less of its runs gets this verdict at most 5%"),
+    ("--alpha 0.1% --beta 20%", 1, 5, "10% or less of its runs gets this verdict at most 0.1%"),
+    ("--alpha 25% --beta 1%", 1, 1, "10% or less of its runs gets this verdict at most 25%"),
+    ("", 0, 6, "50% or more of its runs gets this verdict at most 5%"),
+    ("--alpha 0.1% --beta 20%", 0, 3, "50% or more of its runs gets this verdict at most 20%"),
+    ("--alpha 25% --beta 1%", 0, 8, "50% or more of its runs gets this verdict at most 1%"),
+  )
+
+  with_tool(() => {
+    Exec.register("check", Script { code })
+    ran = run_command("measure --acceptable 10% --unacceptable 50% --budget 99 {risks} check")
+    expect ran.exit_code == code and Exec.calls.size == runs
+    expect ran.stdout.contains(promise)
+  })
+}
+
 test "the options end at the program" {
   with_tool(() => {
     _ = run_command("measure --acceptable 0 --unacceptable 5% --budget 1 check --budget 2 -h")

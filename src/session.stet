@@ -16,6 +16,9 @@ const signal_lag = 200ms
 
 // Stops early if it's canceled. If it fails, `counted` still has the runs so far.
 pub fn repeat(test_to_run: Test, edit counted: Tally) {
+  claim counted.sprt.weights == old counted.sprt.weights
+  claim counted.sprt.budget == old counted.sprt.budget
+
   sockets.receive_signals([:cont], resumes => repeat_with(test_to_run, edit counted, resumes))
 }
 

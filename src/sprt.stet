@@ -18,12 +18,19 @@ pub type Sprt {
     -@weights.to_accept < evidence_of(@weights, @failed[..runs]) < @weights.to_reject
   }
 
+  // The boundaries and the budget stay where they were put.
+  claim every method { @weights == old @weights and @budget == old @budget }
+
+pub spec fn Sprt.follows(self, asked: Plan) -> Bool {
+  @weights == asked.weights() and @budget == asked.budget
+}
+
 spec fn evidence_of(weights: Weights, failed: [Bool]) -> Int {
   failed.sum(is_failure => if is_failure { weights.per_failure } else { -weights.per_pass })
 }
 
 pub fn Sprt.new(asked: Plan) -> Sprt {
-  claim result.failed.is_empty() and result.budget == asked.budget
+  claim result.failed.is_empty() and result.follows(asked)
 
   Sprt { weights: asked.weights(), budget: asked.budget }
 }
@@ -48,7 +55,6 @@ pub fn Sprt.verdict(self) -> Verdict? {
 pub fn Sprt.record(edit self, is_failure: Bool) {
   proved require @verdict() is none
   claim @failed == old @failed + [is_failure]
-  claim @weights == old @weights and @budget == old @budget
 
   @failed.push(is_failure)
   @evidence += if is_failure { @weights.per_failure } else { -@weights.per_pass }

@@ -17,8 +17,13 @@ pub type Tally {
   claim @passes == @sprt.failed.count(is_failure => not is_failure)
   claim every _, group in @groups { not group.seeds.is_empty() }
 
+  // Counting a run doesn't move the boundaries or the budget.
+  claim every method {
+    @sprt.weights == old @sprt.weights and @sprt.budget == old @sprt.budget
+  }
+
 pub fn Tally.new(asked: Plan) -> Tally {
-  claim result.runs() == 0 and result.sprt.budget == asked.budget
+  claim result.runs() == 0 and result.sprt.follows(asked)
 
   Tally { sprt: Sprt.new(asked) }
 }
