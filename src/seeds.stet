@@ -7,7 +7,7 @@ const max_seed = 0x7fff_ffff
 
 pub type Seed = Int where 1 <= it <= max_seed
 
-pub type Seeds { generator: random.Rng, used: Set<Int> = Set() }
+pub type Seeds { generator: random.Rng, pub readonly used: Set<Int> = Set() }
 
 pub fn Seeds.new(entropy: Int) -> Seeds { Seeds { generator: random.new(entropy) } }
 

@@ -19,18 +19,55 @@ pub fn repeat(test_to_run: Test, edit counted: Tally) {
   claim counted.sprt.weights == old counted.sprt.weights
   claim counted.sprt.budget == old counted.sprt.budget
 
+  // It goes on until there's a verdict, unless it's canceled. It can't go on any longer, since each
+  // run is started by `count_next_run`.
+  claim if succeeds {
+    counted.sprt.verdict() is not none or last is_canceled returned true
+  }
+
+  claim never uses runner.run_once except [count_next_run]
+
+  // The history has the result of each run that wasn't interrupted, in order, and nothing else.
+  claim counted.sprt.failed == old counted.sprt.failed + history_of_attempts()
+
+  // Every run is of the test that was asked for, with a seed that no earlier run had.
+  claim before runner.run_once(started, _, _) { identical(started, test_to_run) }
+  claim before count_next_run(_, seed, _, _) {
+    every count_next_run(_, earlier, _, _) returned _ { earlier != seed }
+  }
+
   sockets.receive_signals([:cont], resumes => repeat_with(test_to_run, edit counted, resumes))
+}
+
+spec fn history_of_attempts() -> [Bool] {
+  attempt.calls
+    .filter(call => call.result is some(:passed | :failed(_)))
+    .map(call => call.result is some(:failed(_)))
 }
 
 fn repeat_with(test_to_run: Test, edit counted: Tally, resumes: SignalQueue) {
   var fresh_seeds = Seeds.new(Random.below(Int.max_value()))
-  while counted.sprt.verdict() is none and not tasks.is_canceled() {
-    seed = fresh_seeds.next()
-    progress.show(counted)
-    ran = attempt(test_to_run, seed, resumes)
-    counted.record(seed, ran)
-    if ran is :failed(failure) { progress.note_failure(counted.runs(), seed, failure) }
+  while counted.sprt.verdict() is none and not is_canceled() {
+    invariant every count_next_run(_, earlier, _, _) returned _ { fresh_seeds.used.has(earlier) }
+
+    count_next_run(test_to_run, fresh_seeds.next(), edit counted, resumes)
   }
+}
+
+fn count_next_run(test_to_run: Test, seed: Seed, edit counted: Tally, resumes: SignalQueue) {
+  proved require counted.sprt.verdict() is none
+  claim runner.run_once.calls.size == 1
+
+  // The run gets this seed, and is counted under it, just as it came out.
+  claim before runner.run_once(_, given, _) { given == seed }
+  claim before Tally.record(_, noted_seed, noted) {
+    noted_seed == seed and last attempt returned ran and identical(ran, noted)
+  }
+
+  progress.show(counted)
+  ran = attempt(test_to_run, seed, resumes)
+  counted.record(seed, ran)
+  if ran is :failed(failure) { progress.note_failure(counted.runs(), seed, failure) }
 }
 
 fn attempt(test_to_run: Test, seed: Seed, resumes: SignalQueue) -> Outcome {
@@ -38,7 +75,7 @@ fn attempt(test_to_run: Test, seed: Seed, resumes: SignalQueue) -> Outcome {
     progress.clear()
 
     // Canceling the task also makes its file calls fail, which isn't worth reporting.
-    if tasks.is_canceled() { return :interrupted }
+    if is_canceled() { return :interrupted }
     fail e
   }
 
@@ -47,7 +84,7 @@ fn attempt(test_to_run: Test, seed: Seed, resumes: SignalQueue) -> Outcome {
 
   // After Ctrl-Z the test's clock ran on and nobody read its output, so it might seem to have hung.
   was_suspended = drain(resumes)
-  if tasks.is_canceled() { return :interrupted }
+  if is_canceled() { return :interrupted }
   if not was_suspended { return ran }
   Log.line("flaky: a run was suspended, so it doesn't count")
   :interrupted
@@ -67,3 +104,6 @@ fn drain(signals: SignalQueue) -> Bool {
   while signals.next(wait: 0s) is not none { has_come = true }
   has_come
 }
+
+// A claim can ask about the calls of this, but not about those in `tasks`.
+fn is_canceled() -> Bool { tasks.is_canceled() }
