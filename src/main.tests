@@ -128,12 +128,14 @@ test "a signal ends the runs, and the one that it interrupts doesn't count" {
 }
 
 test "a run doesn't count if the signal reached it just before it reached this program" {
+  signal: unix.SignalKind = each(:int, :term, :hup, :quit)
+  code = Int(signal.exit_code())
   with_tool(() => {
-    Exec.register_once("check", Script { steps: [:sleep(10s)], code: 143 })
+    Exec.register_once("check", Script { steps: [:sleep(10s)], code })
     process = start_command(measure_check)
     _ = tasks.sleep(10.1s)
-    process.signal(:term)
-    expect process.wait_for_exit(10s) == 143
+    process.signal(signal)
+    expect process.wait_for_exit(10s) == code
     expect process.stdout().contains("Runs: 0 counted")
   })
 }
@@ -145,14 +147,21 @@ test "a run that's terminated by itself is a failure" {
   })
 }
 
-test "a run that was suspended doesn't count, and doesn't use up the budget" {
+// Leaving out only the failures, or only the passes, would tilt the verdict.
+test "a run that was suspended doesn't count however it ends, and doesn't use up the budget" {
+  (duration, code) = each((24h, 0), (10s, 0), (10s, 1))
+  suspensions = each(1, 3)
   with_tool(() => {
-    Exec.register_once("check", Script { steps: [:sleep(24h)] })
+    Exec.register_once("check", Script { steps: [:sleep(duration)], code })
     process = start_command("measure --acceptable 1% --unacceptable 5% --budget 2 check")
-    _ = tasks.sleep(1s)
-    process.signal(:cont)
+    for _ in 0..suspensions {
+      _ = tasks.sleep(1s)
+      process.signal(:cont)
+    }
+
     expect process.wait_for_exit(1h) == 3
     expect process.stdout().contains("Runs: 2 counted, 2 passed, 0 failed")
+    expect process.stderr() == "flaky: a run was suspended, so it doesn't count\n"
     expect Exec.calls.size == 3
   })
 }

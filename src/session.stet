@@ -71,6 +71,21 @@ fn count_next_run(test_to_run: Test, seed: Seed, edit counted: Tally, resumes: S
 }
 
 fn attempt(test_to_run: Test, seed: Seed, resumes: SignalQueue) -> Outcome {
+  // A result is only kept if there was no cancel and no suspension by the time that the run ended.
+  claim if succeeds and result is not :interrupted {
+    is_canceled never returned true
+      and drain never returned true
+      and after runner.run_once returned _ { is_canceled called and drain called }
+  }
+
+  // Otherwise it's always kept, whether it's a pass or a failure.
+  claim if is_canceled never returned true and drain never returned true {
+    every runner.run_once returned ran { succeeds and identical(result, ran) }
+  }
+
+  // A test that didn't start gets no result.
+  claim if runner.run_once failed _ { fails or result is :interrupted }
+
   ran = runner.run_once(test_to_run, seed, _ => {}) catch e {
     progress.clear()
 
@@ -100,6 +115,9 @@ fn was_stopped_by_signal(ran: Outcome) -> Bool {
 
 // Returns whether any signal was waiting.
 fn drain(signals: SignalQueue) -> Bool {
+  claim result == SignalQueue.next returned some(_)
+  claim last SignalQueue.next returned none
+
   var has_come = false
   while signals.next(wait: 0s) is not none { has_come = true }
   has_come
