@@ -35,6 +35,25 @@ const grace = 2s
 const kept_output_bytes = 1 << 20
 
 pub fn run_once(test_to_run: Test, seed: Seed, on_output: fn([u8]) fails io.Error) -> Outcome {
+  // It starts the test once, with the whole time limit, and two seconds between SIGTERM and
+  // SIGKILL.
+  claim exec.run_streaming.calls.size <= 1
+  claim before exec.run_streaming(_, _, timeout, _, stop, _) {
+    timeout == test_to_run.timeout and stop.signal == :term and stop.grace == 2s
+  }
+
+  // The test's variables have this seed.
+  claim before exec.run_streaming(_, options, _, _, _, _) {
+    options.env.any(variable => variable.name == "FLAKY_SEED" and variable.value == "{seed}")
+  }
+
+  // It passes exactly if it's reported to have exited with 0, and a hang is a failure.
+  claim if succeeds {
+    last run_in_fresh_folder returned (status, _)
+      and (result is :passed) == (status is :exited(0))
+      and if status is :timed_out | :needs_terminal { result is :failed(_) }
+  }
+
   var tail = List<u8>()
   (status, folder) = run_in_fresh_folder(test_to_run, seed, chunk => {
     on_output(chunk)

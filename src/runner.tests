@@ -35,6 +35,18 @@ expect outcome_with(Script { steps: [:stderr("no route\n")], code: 3 }) == "exit
 expect outcome_with(Script { steps: [:stdout("waiting"), :sleep(61s)] }) == "hung: waiting"
 expect outcome_with(Script { steps: [:sleep(24h)], ignores_signals: true }) == "hung: "
 
+test "a hung run gets SIGTERM at its time limit, and SIGKILL two seconds later" {
+  started = Clock.monotonic()
+  expect outcome_with(Script { steps: [:sleep(24h)], ignores_signals: true }) == "hung: "
+  expect Exec.signals.first() == :term and Exec.signals.last() == :kill
+  expect (Clock.monotonic() - started).seconds() == 62
+}
+
+test "a hung run can use those seconds, and has still failed if it exits with 0" {
+  slow = Script { steps: [:sleep(61.9s), :stdout("cleaned up")], ignores_signals: true }
+  expect outcome_with(slow) == "hung: cleaned up"
+}
+
 test "the end of a long output is what's searched" {
   flood = "error: early\n" + "working\n".repeat(400_000)
   expect outcome_with(Script { steps: [:stdout(flood), :stdout("late")], code: 1 })

@@ -37,6 +37,12 @@ expect_text out 'hung, in 2 runs'
 expect_exit 1 measure --budget 9 --timeout 1s sh -c 'kill -STOP $$'
 expect_text out 'hung, in 2 runs'
 
+# It has time to clean up after SIGTERM.
+expect_exit 1 "$PROGRAM" replay --seed 1 --timeout 1s \
+  sh -c 'trap "sleep 0.5; echo cleaned up; exit 0" TERM; sleep 30 & wait'
+expect_text out 'cleaned up'
+expect_text err 'failed: hung'
+
 # What a run leaves running is killed, even in another session, and doesn't make it hang or fail.
 expect_exit 3 measure --budget 3 --timeout 20s sh -c 'setsid sleep 30 & echo $! >> "$HERE/pids"'
 expect_text out '3 counted, 3 passed'
