@@ -2,7 +2,7 @@
 import exec { Script }
 import tasks
 import unix
-import server/scenarios { CommandResult, run_command, start_command }
+import server/scenarios { CommandResult, becomes_true, run_command, start_command }
 
 with scenarios
 
@@ -207,5 +207,111 @@ test "each failure is logged with its seed, and only a terminal gets a status li
     expect process.terminal_output().ends_with("run 2 of 100: 0 failed, 72 more to pass")
     expect process.wait_for_exit(1h) == 0
     expect process.terminal_output().contains("\r\u{1b}[KVerdict: acceptable")
+  })
+}
+
+type Kind = passes | passes_noisily | no_route | disk_full | other_code | hangs
+data Run { kind: Kind, is_suspended: Bool }
+type Runs = List<Run> where it.size <= 30
+type SmallBudget = Int where 1 <= it <= 20
+
+table script_of(kind: Kind) -> Script {
+  :passes         => Script { steps: [:sleep(10s)] }
+  :passes_noisily => Script { steps: [:sleep(10s), :stderr("no route")] }
+  :no_route       => Script { steps: [:sleep(10s), :stderr("no route")], code: 1 }
+  :disk_full      => Script { steps: [:sleep(10s), :stdout("disk full")], code: 1 }
+  :other_code     => Script { steps: [:sleep(10s), :stderr("no route")], code: 2 }
+  :hangs          => Script { steps: [:stdout("no route"), :sleep(24h)] }
+}
+
+table heading_of(kind: Kind) -> Str? {
+  :passes or :passes_noisily => none
+  :no_route                  => "exit code 1 | no route"
+  :disk_full                 => "exit code 1 | disk full"
+  :other_code                => "exit code 2 | no route"
+  :hangs                     => "hung | no route"
+}
+
+// Reads each group's seeds back from a report, and checks the count in its heading.
+fn groups_in(printed: Str) -> Map<Text, List<Text>> {
+  var groups = Map<Text, List<Text>>()
+  for paragraph in printed.split_text("\n\n") {
+    [first, clue, ..] = paragraph.lines() else continue
+    if not first.starts_with("Failure ") { continue }
+    (ending, times) = (first.cut_text(": ").1 else "").cut_text(", in ")
+    var seeds = List<Text>()
+    for line in paragraph.lines() {
+      for seed in (line.strip_prefix("  Seeds: ") else "").words() { seeds.push(seed) }
+    }
+
+    expect times == seeds.size.with_noun("run", "runs")
+    expect groups.put("{ending} {clue.trim()}", seeds) is none
+  }
+
+  groups
+}
+
+// With rates of 40% and 60%, a failure multiplies the likelihood ratio by 1.5, and a pass undoes
+// that. So it reaches 1/alpha = 10 when the failures lead by 6, and beta = 1/5 when they trail
+// by 4.
+fn check_against_model(runs: [Run], budget: Int) {
+  with_tool(() => {
+    for run in runs { Exec.register_once("check", script_of(run.kind)) }
+    rates = "--acceptable 40% --unacceptable 60% --alpha 10% --beta 20%"
+    process = start_command("measure {rates} --budget {budget} --timeout 20s check")
+
+    var started = 0, passes = 0, failures = 0, groups = Map<Text, List<Text>>()
+    while -4 < failures - passes < 6 and passes + failures < budget {
+      run = runs.get(started) else Run { kind: :passes, is_suspended: false }
+      started += 1
+      expect becomes_true(1m, () => Exec.calls.size == started)
+      if run.is_suspended {
+        process.signal(:cont)
+      } else if heading_of(run.kind) is some(heading) {
+        failures += 1
+        groups.get_or_insert(heading, []).push(seed_of_run(started - 1))
+      } else {
+        passes += 1
+      }
+    }
+
+    (code, verdict) = match failures - passes {
+      -4 => (0, "acceptable")
+      6 => (1, "unacceptable")
+      else => (3, "undecided")
+    }
+
+    expect process.wait_for_exit(1h) == code and Exec.calls.size == started
+    printed = process.stdout()
+    expect printed.starts_with("Verdict: {verdict}")
+    expect printed.contains("Runs: {passes + failures} counted, {passes} passed, {failures} failed")
+    expect groups_in(printed) == groups
+  })
+}
+
+test "any runs end in the verdict and the groups of a plain model" (
+  runs: Runs,
+  budget: SmallBudget,
+) {
+  check_against_model(runs, budget)
+}
+
+test "so do runs of every kind that end at the upper boundary, with a group of many seeds" {
+  kinds = Kind.all + List.filled(9, [Kind.passes, :hangs]).flat_map(pair => pair)
+  suspended = Kind.all.map(kind => Run { kind, is_suspended: true })
+  counted = (kinds + List.filled(9, Kind.no_route)).map(kind => Run { kind, is_suspended: false })
+  check_against_model(suspended + counted, 100)
+}
+
+test "trouble with the machine is never taken for a failure of the test" {
+  with_tool(() => {
+    ran = simulate(() => run_command("measure --acceptable 0 --unacceptable 80% --budget 9 check"))
+
+    // Some faults kill the test itself, or make it exit with 1, and then it really has failed.
+    has_failed = Exec.wait.calls.any(call => call.result is some(:exited(1) | :killed(_)))
+    if ran.exit_code == 1 or ran.stdout.contains("Failure") { expect has_failed }
+    if ran.exit_code == 0 {
+      expect not has_failed and ran.stdout.contains("Runs: 2 counted, 2 passed, 0 failed")
+    }
   })
 }
