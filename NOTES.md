@@ -30,7 +30,8 @@
   that's stopped for using the terminal has hung too.
 - SIGINT, SIGTERM, SIGHUP and SIGQUIT interrupt the program, which reports and then ends by that
   signal. A signal that only the test gets is a failure.
-- A run during which the program was suspended, as by Ctrl-Z, is interrupted. Another takes its place.
+- A run during which the program was suspended, as by Ctrl-Z, is interrupted. Another takes its
+  place, except in `replay`, which says so and exits with 2.
 - A test that can't be started isn't a failure. The program stops, reports any earlier runs, and exits
   with 2.
 - A run that exits with 0 passes even if it left processes running.

@@ -70,6 +70,9 @@ const trouble_code: u8 = 2
 // After a signal, this is how long there is to stop the run, remove its folder and report.
 const shutdown_time = 30s
 
+// No run gets past the check for an interruption.
+claim never uses runner.run_once except [session.attempt]
+
 table exit_code_of(verdict: Verdict) -> u8 {
   :acceptable   => 0
   :unacceptable => 1
@@ -129,7 +132,7 @@ fn replay(options: Replay) -> u8 {
     timeout: options.timeout,
   }
 
-  ran = runner.run_once(test_to_run, options.seed, chunk => io.write_stdout(chunk)) catch e {
+  ran = session.replay(test_to_run, options.seed, chunk => io.write_stdout(chunk)) catch e {
     return io.report(trouble_code, "flaky: {e}")
   }
 

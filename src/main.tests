@@ -185,6 +185,24 @@ test "a replay may pass, or not start" {
   })
 }
 
+test "a replay that was suspended is interrupted, and isn't said to have hung" {
+  with_tool(() => {
+    process = start_command("replay --seed 7 --timeout 5s check")
+    _ = tasks.sleep(1s)
+    process.signal(:cont)
+    expect process.wait_for_exit(1m) == 2 and process.stderr() == "flaky: interrupted\n"
+  })
+}
+
+test "a signal interrupts a replay" {
+  with_tool(() => {
+    process = start_command("replay --seed 7 check")
+    _ = tasks.sleep(1s)
+    process.signal(:int)
+    expect process.wait_for_exit(1m) == 130 and process.stderr() == "flaky: interrupted\n"
+  })
+}
+
 test "if no run passed, the report points out that they started in an empty folder" {
   with_tool(() => {
     Exec.register("check", Script { code: 1 })

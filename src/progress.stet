@@ -20,6 +20,8 @@ pub fn note_failure(run_number: Int, seed: Seed, failure: Failure) {
   Log.line("flaky: run {run_number} failed with seed {seed}: {ending}")
 }
 
+pub fn note_suspension() { Log.line("flaky: a run was suspended, so it doesn't count") }
+
 fn draw(line: Str) {
   // The runs go on if the terminal has gone.
   if Terminal.is_terminal(:error) { _ = Stderr.write("\r\u{1b}[K{line}") }

@@ -1,4 +1,5 @@
 // Repeats the test until there's a verdict, and decides which runs were interrupted.
+import io
 import sockets { SignalQueue }
 import tasks
 import unix
@@ -65,12 +66,31 @@ fn count_next_run(test_to_run: Test, seed: Seed, edit counted: Tally, resumes: S
   }
 
   progress.show(counted)
-  ran = attempt(test_to_run, seed, resumes)
+  ran = attempt(test_to_run, seed, resumes, _ => {}) catch e {
+    progress.clear()
+    fail e
+  }
+
+  progress.clear()
   counted.record(seed, ran)
-  if ran is :failed(failure) { progress.note_failure(counted.runs(), seed, failure) }
+  match ran {
+    :passed => {}
+    :failed(failure) => progress.note_failure(counted.runs(), seed, failure)
+    :interrupted => if not is_canceled() { progress.note_suspension() }
+  }
 }
 
-fn attempt(test_to_run: Test, seed: Seed, resumes: SignalQueue) -> Outcome {
+// Runs the test once, and finds it interrupted in the same cases as `repeat` would.
+pub fn replay(test_to_run: Test, seed: Seed, on_output: fn([u8]) fails io.Error) -> Outcome {
+  sockets.receive_signals([:cont], resumes => attempt(test_to_run, seed, resumes, on_output))
+}
+
+fn attempt(
+  test_to_run: Test,
+  seed: Seed,
+  resumes: SignalQueue,
+  on_output: fn([u8]) fails io.Error,
+) -> Outcome {
   // A result is only kept if there was no cancel and no suspension by the time that the run ended.
   claim if succeeds and result is not :interrupted {
     is_canceled never returned true
@@ -86,23 +106,17 @@ fn attempt(test_to_run: Test, seed: Seed, resumes: SignalQueue) -> Outcome {
   // A test that didn't start gets no result.
   claim if runner.run_once failed _ { fails or result is :interrupted }
 
-  ran = runner.run_once(test_to_run, seed, _ => {}) catch e {
-    progress.clear()
-
+  ran = runner.run_once(test_to_run, seed, on_output) catch e {
     // Canceling the task also makes its file calls fail, which isn't worth reporting.
     if is_canceled() { return :interrupted }
     fail e
   }
 
-  progress.clear()
   if was_stopped_by_signal(ran) { _ = tasks.sleep(signal_lag) }
 
   // After Ctrl-Z the test's clock ran on and nobody read its output, so it might seem to have hung.
   was_suspended = drain(resumes)
-  if is_canceled() { return :interrupted }
-  if not was_suspended { return ran }
-  Log.line("flaky: a run was suspended, so it doesn't count")
-  :interrupted
+  if is_canceled() or was_suspended { :interrupted } else { ran }
 }
 
 fn was_stopped_by_signal(ran: Outcome) -> Bool {
