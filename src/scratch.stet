@@ -5,12 +5,19 @@ import io
 // Calls `f` with an empty private folder, and then removes it, even after a cancel.
 pub fn with_folder<T: Owned, E>(f: fn(Path) -> T fails E | io.Error) -> T {
   io.with_temp_folder(folder => {
-    result = f(folder)
+    result = f(folder) catch e {
+      try_to_unlock(folder)
+      fail e
+    }
 
-    // If this fails, so does the removal, which says what was left.
-    as_cleanup(() => unlock(folder)) catch _ {}
+    try_to_unlock(folder)
     result
   })
+}
+
+// If this fails, so does the removal, which says what was left.
+fn try_to_unlock(path: Path) {
+  as_cleanup(() => unlock(path)) catch _ {}
 }
 
 // A test of permissions may leave folders that can't be listed or emptied. No link is followed.

@@ -67,6 +67,11 @@ expect_exit 0 $as_ordinary "$PROGRAM" replay --seed 1 \
   sh -c 'mkdir -p a/b && touch a/b/c && ln -s "$HERE/outside" a/link && chmod 0 a/b a .'
 expect_no_folders_left
 
+# That holds when the run is cut short too, here because its output can't be shown.
+expect_exit 2 sh -c 'exec "$@" > /dev/full' sh $as_ordinary "$PROGRAM" replay --seed 1 \
+  sh -c 'mkdir a && touch a/b && chmod 0 a && echo locked && sleep 30'
+expect_no_folders_left
+
 # If a run swaps its folder for a link, that's reported and left alone.
 expect_exit 0 "$PROGRAM" replay --seed 1 sh -c 'rmdir "$FLAKY_DIR" && ln -s "$HERE/outside" "$FLAKY_DIR"'
 expect_text err "couldn't remove"
