@@ -1,0 +1,156 @@
+#!/usr/bin/env python3
+# Types at an interactive shell on a real terminal, which runs the built program as a job.
+import os
+import pty
+import select
+import signal
+import termios
+import time
+from contextlib import contextmanager
+from pathlib import Path
+
+PROMPT = "ready> "
+MEASURE = '"$PROGRAM" measure --acceptable 1% --unacceptable 5% --budget 3 --timeout 50s'
+
+# Every run passes, except the one whose number is in the file `hold`. That waits for its exit code
+# to appear in the file `code`. At SIGTERM it takes a while to clean up.
+CHECK = """#!/bin/sh
+cd "$HERE"
+echo >> runs
+[ "$(wc -l < runs)" = "$(cat hold)" ] || exit 0
+trap 'sleep 0.5; touch cleaned; exit 0' TERM
+echo $$ > new && mv new pid
+until [ -s code ]; do sleep 0.02; done
+exit "$(cat code)"
+"""
+
+
+class Shell:
+    def __init__(self, name):
+        self.here = Path(name).resolve()
+        self.scratch = self.here / "scratch"
+        self.scratch.mkdir(parents=True)
+        (self.here / "check").write_text(CHECK)
+        (self.here / "check").chmod(0o755)
+        self.screen = ""
+        self.pid, self.terminal = pty.fork()
+        if self.pid == 0:
+            # Whatever started this script may have ignored some of these.
+            for name in "INT", "QUIT", "HUP", "TSTP", "TTIN", "TTOU", "PIPE":
+                signal.signal(signal.Signals["SIG" + name], signal.SIG_DFL)
+            os.chdir(self.here)
+            variables = {name: os.environ[name] for name in ("PATH", "PROGRAM")}
+            variables.update(PS1=PROMPT, HERE=str(self.here), TMPDIR=str(self.scratch))
+            os.execve("/bin/sh", ["sh", "-i"], variables)
+
+    def wait_until(self, condition):
+        deadline = time.monotonic() + 20
+        while not condition():
+            assert time.monotonic() < deadline, f"gave up waiting, with this shown:\n{self.screen}"
+            if self.terminal is None:
+                time.sleep(0.01)
+            elif select.select([self.terminal], [], [], 0.01)[0]:
+                self.screen += os.read(self.terminal, 4096).decode(errors="replace")
+
+    def press(self, keys):
+        self.screen = ""
+        os.write(self.terminal, keys.encode())
+
+    def wait_for_prompt(self):
+        """Returns what has been shown since the last keys."""
+        self.wait_until(lambda: PROMPT in self.screen)
+        return self.screen
+
+    def enter(self, keys):
+        self.press(keys)
+        return self.wait_for_prompt()
+
+    def start(self, command, held_run):
+        (self.here / "hold").write_text(str(held_run))
+        self.press(f"{command} ./check\n")
+        self.wait_until((self.here / "pid").exists)
+
+    def is_held_run_gone(self):
+        return not Path("/proc", (self.here / "pid").read_text().strip()).exists()
+
+    def runs_started(self):
+        return (self.here / "runs").read_text().count("\n")
+
+    def expect_exit_code(self, code):
+        expect_text(self.enter('echo "code $?."\n'), f"code {code}.")
+
+    def hang_up(self):
+        if self.terminal is not None:
+            os.close(self.terminal)
+            self.terminal = None
+            os.waitpid(self.pid, 0)
+
+
+@contextmanager
+def new_shell(name):
+    shell = Shell(name)
+    try:
+        shell.wait_for_prompt()
+        shell.enter("ulimit -c 0\n")
+        yield shell
+        assert not list(shell.scratch.iterdir()), "a run's folder was left"
+    finally:
+        shell.hang_up()
+
+
+def expect_text(screen, text):
+    assert text in screen, f"expected {text!r} in:\n{screen}"
+
+
+# Ctrl-C and Ctrl-\ end the runs. The one in progress gets time to clean up, and doesn't count.
+for key, number in ("\x03", signal.SIGINT), ("\x1c", signal.SIGQUIT):
+    with new_shell(number.name) as shell:
+        shell.start(MEASURE, held_run=2)
+        report = shell.enter(key)
+        expect_text(report, "\r\x1b[KVerdict: none")
+        expect_text(report, "Runs: 1 counted, 1 passed, 0 failed")
+        shell.expect_exit_code(128 + number)
+        assert (shell.here / "cleaned").exists() and shell.is_held_run_gone()
+        assert shell.runs_started() == 2
+
+# Closing the terminal does the same.
+with new_shell("closed") as shell:
+    shell.start(f"> report {MEASURE}", held_run=2)
+    shell.hang_up()
+    shell.wait_until(lambda: "Runs:" in (shell.here / "report").read_text())
+    expect_text((shell.here / "report").read_text(), "Runs: 1 counted, 1 passed, 0 failed")
+    assert (shell.here / "cleaned").exists() and shell.is_held_run_gone()
+
+# A run that ends during Ctrl-Z is replaced by another, whether it passed or failed.
+for code in 0, 1:
+    with new_shell(f"suspended-{code}") as shell:
+        shell.start(MEASURE, held_run=2)
+        expect_text(shell.enter("\x1a"), "Stopped")
+        (shell.here / "code").write_text(str(code))
+        report = shell.enter("fg\n")
+        expect_text(report, "a run was suspended")
+        expect_text(report, "Runs: 3 counted, 3 passed, 0 failed")
+        shell.expect_exit_code(3)
+        assert shell.runs_started() == 4
+
+# A replay that's suspended gets no result.
+with new_shell("suspended-replay") as shell:
+    shell.start('"$PROGRAM" replay --seed 1', held_run=1)
+    expect_text(shell.enter("\x1a"), "Stopped")
+    (shell.here / "code").write_text("1")
+    expect_text(shell.enter("fg\n"), "flaky: interrupted")
+    shell.expect_exit_code(2)
+
+# A run that reads the terminal or sets its modes has hung, and that's seen long before its time
+# limit. The terminal is left as it was.
+for name, use in ("reads", "read answer < /dev/tty"), ("sets-modes", "stty -echo < /dev/tty"):
+    with new_shell(name) as shell:
+        modes = termios.tcgetattr(shell.terminal)
+        report = shell.enter(f"{MEASURE} sh -c '{use}'\n")
+        expect_text(report, "Failure 1: hung waiting for the terminal, in 2 runs")
+        shell.expect_exit_code(1)
+        assert termios.tcgetattr(shell.terminal) == modes
+
+# A run's input is empty, and isn't the terminal.
+with new_shell("input") as shell:
+    expect_text(shell.enter(f"{MEASURE} cat\n"), "Runs: 3 counted, 3 passed, 0 failed")
