@@ -14,6 +14,11 @@ expect clues_of("bell\u{7}") == ["bell\u{fffd}"]
 expect clues_of("can't open /scratch/run/db") == ["can't open $FLAKY_DIR/db"]
 expect clues_of("error 1\nerror 2\nerror 3") == ["error 3"]
 
+test "the last 12 complaints are kept" {
+  lines = "abcdefghijklm".char_list().map(letter => "error {letter}")
+  expect clues_of(lines.join("\n")) == lines[1..]
+}
+
 test "what differs from run to run doesn't split a group" {
   (a, b) = each(
     ("FAIL in 0.53s", "FAIL in 912µs"),

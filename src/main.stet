@@ -91,6 +91,16 @@ fn measure(options: Measure) -> u8 {
       and counted.sprt.follows(asked)
   }
 
+  // The exit code has the verdict that was reported, or else says that there was trouble.
+  claim result == 2 or any report.write(_, counted) returned _ {
+    match counted.sprt.verdict() {
+      some(:acceptable) => result == 0
+      some(:unacceptable) => result == 1
+      some(:undecided) => result == 3
+      none => false
+    }
+  }
+
   asked = Plan {
     acceptable: options.acceptable,
     unacceptable: options.unacceptable,

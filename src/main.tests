@@ -30,6 +30,25 @@ test "a test that keeps passing is acceptable, and isn't run once more than it t
   })
 }
 
+test "a second measurement tries other seeds" {
+  with_tool(() => {
+    for _ in 0..2 {
+      _ = run_command("measure --acceptable 1% --unacceptable 5% --budget 1 check")
+    }
+
+    expect seed_of_run(0) != seed_of_run(1)
+  })
+}
+
+test "a run has five minutes by default" {
+  command = each("measure --acceptable 0 --unacceptable 99% --budget 1", "replay --seed 7")
+  (duration, exit_code) = each((299s, 0), (301s, 1))
+  with_tool(() => {
+    Exec.register("check", Script { steps: [:sleep(duration)] })
+    expect start_command("{command} check").wait_for_exit(1h) == exit_code
+  })
+}
+
 test "a hang and an error are two ways of failing, each with the seed that it ran with" {
   with_tool(() => {
     Exec.register_once("check", Script { steps: [:stdout("connecting\n"), :sleep(24h)] })
@@ -100,6 +119,7 @@ test "a wrong command line runs nothing" {
     ("--acceptable 1 --unacceptable 5 --budget 9", "must be a rate"),
     ("--acceptable 1% --unacceptable 5%", "--budget"),
     ("--acceptable 1% --unacceptable 5% --budget 0", "--budget"),
+    ("--acceptable 1% --unacceptable 5% --budget 1000000001", "--budget"),
     ("--acceptable 1% --unacceptable 5% --budget 9 --alpha 0", "--alpha"),
     ("--acceptable 1% --unacceptable 5% --budget 9 --beta 100%", "--beta"),
     ("--acceptable 1% --unacceptable 5% --budget 9 --timeout 0s", "--timeout"),

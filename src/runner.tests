@@ -60,6 +60,12 @@ test "a complaint that the limit cuts in two isn't a clue" {
     == "exit code 1: retry after error|{last}"
 }
 
+test "unless that line is all there is" {
+  line = "lost" + "!".repeat(3 << 20) + each("", "\n")
+  expect outcome_with(Script { steps: [:stdout(line)], code: 1 })
+    == "exit code 1: {"!".repeat(300)}"
+}
+
 test "each run gets its seed, and a folder of its own that's removed afterward" {
   _ = outcome_with(Script {})
   _ = run_check()

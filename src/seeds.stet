@@ -22,6 +22,9 @@ pub fn Seeds.next(edit self) -> Seed {
   }
 }
 
+expect Seed.of(1) == 1 and Seed.of(2_147_483_647) == 2_147_483_647
+expect Seed.of(0) is none and Seed.of(2_147_483_648) is none
+
 // With this many draws, the generator repeats itself about nine times.
 test "no seed comes twice" {
   var seeds = Seeds.new(1), seen = Set<Int>()

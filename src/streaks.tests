@@ -26,6 +26,8 @@ test "the chance and the expected count match a count of every order" {
     counts = orders.filter(other => other.count("1") == order.count("1")).map(streaks_in)
     as_few = counts.count(count => count <= streaks_in(order))
     expect found.count == streaks_in(order)
+    expect found.longest == order.split('.').map(part => part.size).max()
+    expect (found.finding == :streaky) == (as_few * 20 <= counts.size)
     expect found.chance.is_near(F64(as_few) / F64(counts.size), 1e-12)
     expect found.expected.is_near(F64(counts.sum()) / F64(counts.size), 1e-12)
   }

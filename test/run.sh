@@ -25,6 +25,11 @@ expect_text out '2 counted, 2 passed'
 ln -s /usr linked
 expect_exit 0 "$PROGRAM" replay --seed 1 --in linked test -d bin
 
+# It gets the user's variables, except Stet's and those that flaky sets, and none of their input.
+echo typed | expect_exit 0 env MINE=kept STET_MINE=dropped FLAKY_SEED=9 "$PROGRAM" replay --seed 1 \
+  sh -c 'echo "$MINE, ${STET_MINE-unset}, $FLAKY_SEED, [$(cat)]"'
+expect_text out 'kept, unset, 1, []'
+
 # TMPDIR may be a relative path, and a link.
 ln -s scratch linked-scratch
 expect_exit 0 env TMPDIR=linked-scratch "$PROGRAM" replay --seed 1 sh -c '[ -d "$TMPDIR" ]'
@@ -47,6 +52,19 @@ expect_text err 'failed: hung'
 expect_exit 3 measure --budget 3 --timeout 20s sh -c 'setsid sleep 30 & echo $! >> "$HERE/pids"'
 expect_text out '3 counted, 3 passed'
 expect_gone pids
+
+# The next run finds neither that process nor the folder, and that's so after a hang too.
+: > earlier
+expect_exit 1 measure --budget 9 --timeout 2s sh -c '
+  while read -r pid folder; do
+    if kill -0 "$pid" 2> /dev/null || [ -e "$folder" ]; then exit 9; fi
+  done < "$HERE/earlier"
+  setsid sleep 30 &
+  echo "$! $FLAKY_DIR" >> "$HERE/earlier"
+  case $(wc -l < "$HERE/earlier") in 1) exit 0 ;; 2) wait ;; *) exit 5 ;; esac'
+expect_text out '3 counted, 1 passed'
+expect_text out 'hung, in 1 run'
+expect_text out 'exit code 5, in 1 run'
 
 # A run may crash, kill its own group, remove its folder or read its input.
 expect_exit 1 measure --budget 9 sh -c 'kill -SEGV $$'
