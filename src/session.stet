@@ -91,6 +91,8 @@ fn attempt(
   resumes: SignalQueue,
   on_output: fn([u8]) fails io.Error,
 ) -> Outcome {
+  claim runner.run_once.calls.size == 1
+
   // A result is only kept if there was no cancel and no suspension by the time that the run ended.
   claim if succeeds and result is not :interrupted {
     is_canceled never returned true
