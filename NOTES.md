@@ -9,6 +9,15 @@
 - **When are two failures the same?** When they ended the same way and printed the same complaints,
   apart from numbers and temporary names. That's a guess from text, and it never affects the verdict.
 - **Do streaks change the verdict?** No. The report warns that the verdict is less sure.
+- **How exact is a boundary?** The evidence is a sum of rounded logarithms. A ratio within one part in
+  10^12 of a boundary counts as reaching it, so that exact ties decide, and each run can add an error
+  of about 10^-16. That shows at extremes: a test that never fails, with `--acceptable 0` and
+  `--unacceptable 0.000001%`, is accepted after 299,573,225 runs, which is one too few. Rules 1 and 2
+  hold only to that precision.
+- **What if a test takes the terminal over?** One that ignores SIGTTOU can make itself the foreground
+  job. Ctrl-C then reaches only the test, so that run is a failure, against rule 4, and the program
+  has to be stopped with `kill`. Giving runs no terminal at all would mend that, but one that reads
+  it would then get an error, and not count as hung.
 
 ## Rules that must always hold
 1. It stops at the first run that crosses a decision boundary, and never goes over my budget. It
@@ -35,8 +44,9 @@
 - A test that can't be started isn't a failure. The program stops, reports any earlier runs, and exits
   with 2.
 - A run that exits with 0 passes even if it left processes running.
-- After SIGKILL the run's processes end, but its folder stays. So does anything that can't be removed,
-  with a message.
+- After SIGKILL or a second Ctrl-C there's no report. The run's processes end, but its folder stays.
+  So does anything that can't be removed, with a message.
+- In `replay`, the time that a run waits for its output to be read counts toward its limit.
 - A run's input is empty. It gets the user's variables, except those that begin with `STET_`.
 - A relative program path starts from the user's folder. Relative paths in the arguments start from
   the run's.
