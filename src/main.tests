@@ -160,6 +160,17 @@ test "a run doesn't count if the signal reached it just before it reached this p
   })
 }
 
+test "a test that answers a shutdown with exit code 1 isn't called unacceptable" {
+  with_tool(() => {
+    Exec.register_once("check", Script { steps: [:sleep(10s)], code: 1 })
+    process = start_command("measure --acceptable 0 --unacceptable 5% --budget 9 check")
+    _ = tasks.sleep(10.1s)
+    process.signal(:term)
+    expect process.wait_for_exit(10s) == 143
+    expect process.stdout().contains("Runs: 0 counted")
+  })
+}
+
 test "a run that's terminated by itself is a failure" {
   with_tool(() => {
     Exec.register("check", Script { code: 143 })
