@@ -171,6 +171,43 @@ test "a test that answers a shutdown with exit code 1 isn't called unacceptable"
   })
 }
 
+// Runs the command, whose runs exit with these codes. The last one ends because a shutdown has
+// reached it, which reaches this program soon after.
+fn shut_down_during(command: Str, codes: [Int], lag: Duration) -> scenarios.HostProcess {
+  for code in codes {
+    Exec.register_once("check", Script { steps: [:sleep(1s)], code })
+  }
+
+  process = start_command(command)
+  while Exec.calls.size < codes.size { _ = tasks.sleep(10ms) }
+  _ = tasks.sleep(1s + lag)
+  process.signal(:term)
+  expect process.wait_for_exit(10s) == 143
+  process
+}
+
+// At these rates, a lead of two failures or two passes decides.
+test "however a test answers a shutdown, that brings no verdict and no new way of failing" {
+  earlier: List<Int> = each([], [0], [1], [1, 0], [1, 0, 0], [0, 1, 1])
+  code = each(0, 1, 2, 143)
+  budget = earlier.size + each(1, 9)
+  lag = each(10ms, 150ms)
+  with_tool(() => {
+    rates = "--acceptable 20% --unacceptable 80% --alpha 10% --beta 10%"
+    printed =
+      shut_down_during("measure {rates} --budget {budget} check", earlier + [code], lag).stdout()
+    expect printed.starts_with("Verdict: none")
+    expect printed.contains("exit code {code},") == (code != 0 and earlier.has(code))
+  })
+}
+
+test "nor does it give a replay a result" {
+  (code, lag) = (each(0, 1, 143), each(10ms, 150ms))
+  with_tool(() => {
+    expect shut_down_during("replay --seed 7 check", [code], lag).stderr() == "flaky: interrupted\n"
+  })
+}
+
 test "a run that's terminated by itself is a failure" {
   with_tool(() => {
     Exec.register("check", Script { code: 143 })
