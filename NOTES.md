@@ -18,6 +18,9 @@
   job. Ctrl-C then reaches only the test, so that run is a failure, against rule 4, and the program
   has to be stopped with `kill`. Giving runs no terminal at all would mend that, but one that reads
   it would then get an error, and not count as hung.
+- **Should every run wait for a late signal?** Only some do (see below), since 200 ms would make quick
+  tests many times slower. So if a shutdown reaches the test first, and it answers with an ordinary
+  result, that run can be in the counts of a report that has no verdict, against rule 4.
 
 ## Rules that must always hold
 1. It stops at the first run that crosses a decision boundary, and never goes over my budget. It
@@ -39,6 +42,8 @@
   that's stopped for using the terminal has hung too.
 - SIGINT, SIGTERM, SIGHUP and SIGQUIT interrupt the program, which reports and then ends by that
   signal. A signal that only the test gets is a failure.
+- A shutdown may reach the test first. So the program waits 200 ms for its own signal after a run that
+  ends by one of those, brings a verdict, fails in a new way, or is a replay.
 - A run during which the program was suspended, as by Ctrl-Z, is interrupted. Another takes its
   place, except in `replay`, which says so and exits with 2.
 - A test that can't be started isn't a failure. The program stops, reports any earlier runs, and exits

@@ -66,7 +66,7 @@ fn count_next_run(test_to_run: Test, seed: Seed, edit counted: Tally, resumes: S
   }
 
   progress.show(counted)
-  ran = attempt(test_to_run, seed, resumes, _ => {}) catch e {
+  ran = attempt(test_to_run, seed, resumes, ended => counted.is_news(ended), _ => {}) catch e {
     progress.clear()
     fail e
   }
@@ -82,13 +82,16 @@ fn count_next_run(test_to_run: Test, seed: Seed, edit counted: Tally, resumes: S
 
 // Runs the test once, and finds it interrupted in the same cases as `repeat` would.
 pub fn replay(test_to_run: Test, seed: Seed, on_output: fn([u8]) fails io.Error) -> Outcome {
-  sockets.receive_signals([:cont], resumes => attempt(test_to_run, seed, resumes, on_output))
+  sockets.receive_signals([:cont], resumes => {
+    attempt(test_to_run, seed, resumes, _ => true, on_output)
+  })
 }
 
 fn attempt(
   test_to_run: Test,
   seed: Seed,
   resumes: SignalQueue,
+  is_news: fn(Outcome) -> Bool,
   on_output: fn([u8]) fails io.Error,
 ) -> Outcome {
   claim runner.run_once.calls.size == 1
@@ -114,7 +117,9 @@ fn attempt(
     fail e
   }
 
-  if was_stopped_by_signal(ran) { _ = tasks.sleep(signal_lag) }
+  // A test may answer a shutdown with any exit code. Waiting after every run would make quick tests
+  // many times slower, so other results only wait if they'd change what the report concludes.
+  if was_stopped_by_signal(ran) or is_news(ran) { _ = tasks.sleep(signal_lag) }
 
   // After Ctrl-Z the test's clock ran on and nobody read its output, so it might seem to have hung.
   was_suspended = drain(resumes)
