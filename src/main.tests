@@ -208,6 +208,32 @@ test "nor does it give a replay a result" {
   })
 }
 
+fn is_folder(path: Str) -> Bool {
+  scenarios.main_host().edit_disk(disk => disk.is_folder(path))
+}
+
+// Puts a file in the first run's folder, and returns the folder.
+fn use_folder() -> Text {
+  folder = copy Exec.start_settings[0].env[1].value
+  scenarios.write_file("{folder}/deep/file", "")
+  expect is_folder(folder)
+  folder
+}
+
+test "a folder that takes ten seconds to remove is removed after Ctrl-C" {
+  with_tool(() => {
+    process = start_command(measure_check)
+    _ = tasks.sleep(1s)
+    folder = use_folder()
+    scenarios.set_disk_fault(:stalled("{folder}/deep"))
+    process.signal(:int)
+    _ = tasks.sleep(10s)
+    scenarios.set_disk_fault(:ok)
+    expect process.wait_for_exit(1m) == 130
+    expect not is_folder(folder) and process.stderr() == ""
+  })
+}
+
 test "a run that's terminated by itself is a failure" {
   with_tool(() => {
     Exec.register("check", Script { code: 143 })
