@@ -234,6 +234,30 @@ test "a folder that takes ten seconds to remove is removed after Ctrl-C" {
   })
 }
 
+test "a slow folder is removed whenever the signal comes, and if none does" {
+  command = each("measure --acceptable 0 --unacceptable 5% --budget 1", "replay --seed 7")
+  ignores_signals = each(false, true)
+
+  // The run ends at 10 s. These are the times of the signal, and of the disk's answer.
+  (signal_at, answer_at) = each((2s, 4s), (2s, 9s), (2s, 20s), (9.5s, 25s), (12s, 28s), (2m, 1m))
+  with_tool(() => {
+    Exec.register("check", Script { steps: [:sleep(10s)], ignores_signals })
+    process = start_command("{command} check")
+    _ = tasks.sleep(1s)
+    folder = use_folder()
+    scenarios.set_disk_fault(:stalled("{folder}/deep"))
+    _ = tasks.sleep(min(signal_at, answer_at) - 1s)
+    if signal_at < answer_at {
+      process.signal(:term)
+      _ = tasks.sleep(answer_at - signal_at)
+    }
+
+    scenarios.set_disk_fault(:ok)
+    expect process.wait_for_exit(1m) is some(code) and (code == 143) == (signal_at < answer_at)
+    expect not is_folder(folder) and not process.stderr().contains("remove")
+  })
+}
+
 test "a run that's terminated by itself is a failure" {
   with_tool(() => {
     Exec.register("check", Script { code: 143 })
