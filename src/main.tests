@@ -239,7 +239,7 @@ test "a slow folder is removed whenever the signal comes, and if none does" {
   ignores_signals = each(false, true)
 
   // The run ends at 10 s. These are the times of the signal, and of the disk's answer.
-  (signal_at, answer_at) = each((2s, 4s), (2s, 9s), (2s, 20s), (9.5s, 25s), (12s, 28s), (2m, 1m))
+  (signal_at, answer_at) = each((2s, 5s), (2s, 9s), (2s, 20s), (9.5s, 25s), (12s, 28s), (2m, 1m))
   with_tool(() => {
     Exec.register("check", Script { steps: [:sleep(10s)], ignores_signals })
     process = start_command("{command} check")

@@ -1,23 +1,38 @@
 // The fresh folder of one run.
 import file_details
 import io
+import tasks
+
+// After a cancel, the removal gets this long. That leaves time to report before main gives up.
+const time_after_cancel = 20s
 
 // Calls `f` with an empty private folder, and then removes it, even after a cancel.
 pub fn with_folder<T: Owned, E>(f: fn(Path) -> T fails E | io.Error) -> T {
   io.with_temp_folder(folder => {
     result = f(folder) catch e {
-      try_to_unlock(folder)
+      remove(folder)
       fail e
     }
 
-    try_to_unlock(folder)
+    remove(folder)
     result
   })
 }
 
-// If this fails, so does the removal, which says what was left.
-fn try_to_unlock(path: Path) {
-  as_cleanup(() => unlock(path)) catch _ {}
+// `with_temp_folder` would give up 5 s after a cancel, which isn't enough for a large folder.
+fn remove(path: Path) {
+  try_to_remove(path)
+  if tasks.is_canceled() {
+    tasks.uncanceled(time_after_cancel, () => try_to_remove(path))
+  }
+}
+
+// If this fails, so does `with_temp_folder`'s own removal, which says what was left.
+fn try_to_remove(path: Path) {
+  {
+    unlock(path)
+    io.remove_tree(path, durable: false)
+  } catch _ {}
 }
 
 // A test of permissions may leave folders that can't be listed or emptied. No link is followed.
