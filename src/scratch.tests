@@ -25,3 +25,54 @@ test "a disk that a run left mounted in its folder keeps its permissions" {
 
   expect mode_of("{mounted}/shared") == 0o755
 }
+
+type Route = mount | link | swapped_for_link | swapped_for_hard_link
+
+// Gives the run's folder a way to something that isn't the run's, and returns that thing's path.
+fn reach_outside(folder: Path, route: Route) -> Path {
+  io.make_folders("/tmp/outside/below")
+  match route {
+    :mount => {
+      io.make_folders("{folder}/mounted/below")
+      Fs.mount("{folder.display()}/mounted")
+      return if each(true, false) { "{folder}/mounted" } else { "{folder}/mounted/below" }
+    }
+    :link => file_details.make_symlink("/tmp/outside", "{folder}/link")
+    :swapped_for_link => {
+      io.remove(folder)
+      file_details.make_symlink("/tmp/outside", folder)
+    }
+    :swapped_for_hard_link => {
+      io.remove(folder)
+      file_details.make_hard_link("/tmp/other", folder)
+      return "/tmp/other"
+    }
+  }
+
+  if each(true, false) { "/tmp/outside" } else { "/tmp/outside/below" }
+}
+
+test "whatever a run's folder leads to is left as it was, and what the run locked is removed" {
+  (route, mode) = (each(Route.all), each(0o755, 0o555, 0))
+
+  // These come before and after the way out, in whichever order the folder is read.
+  locked_names: List<Text> = if route is :mount | :link {
+    each([], ["a"], ["z"], ["a", "z"])
+  } else {
+    []
+  }
+
+  (run_folder, outside) = with_folder(folder => {
+    reached = reach_outside(folder, route)
+    file_details.chmod(reached, mode)
+    for name in locked_names {
+      io.make_folders("{folder}/{name}/inner")
+      file_details.chmod("{folder}/{name}", 0)
+    }
+
+    (copy folder, reached)
+  })
+
+  expect mode_of(outside) == mode
+  expect locked_names.all(name => not io.exists("{run_folder}/{name}"))
+}
