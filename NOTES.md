@@ -51,6 +51,8 @@
 - A run that exits with 0 passes even if it left processes running.
 - After SIGKILL or a second Ctrl-C there's no report. The run's processes end, but its folder stays.
   So does anything that can't be removed, or not within 20 s of an interruption, with a message.
+- Folders that a run has locked are unlocked, so that they can be removed. A disk that it left mounted
+  is left alone, but in a bind mount from the same disk, the owner may regain access to locked folders.
 - In `replay`, the time that a run waits for its output to be read counts toward its limit.
 - A run's input is empty. It gets the user's variables, except those that begin with `STET_`.
 - A relative program path starts from the user's folder. Relative paths in the arguments start from

@@ -6,6 +6,8 @@ import tasks
 // After a cancel, the removal gets this long. That leaves time to report before main gives up.
 const time_after_cancel = 20s
 
+const owner_rights = 0o700
+
 // Calls `f` with an empty private folder, and then removes it, even after a cancel.
 pub fn with_folder<T: Owned, E>(f: fn(Path) -> T fails E | io.Error) -> T {
   io.with_temp_folder(folder => {
@@ -29,22 +31,35 @@ fn remove(path: Path) {
 
 // If this fails, so does `with_temp_folder`'s own removal, which says what was left.
 fn try_to_remove(path: Path) {
-  {
-    unlock(path)
-    io.remove_tree(path, durable: false)
-  } catch _ {}
+  remove_even_if_locked(path) catch _ {}
 }
 
-// A test of permissions may leave folders that can't be listed or emptied. No link is followed.
-fn unlock(path: Path) {
-  file_details.chmod(path, 0o700)
+fn remove_even_if_locked(path: Path) {
+  // The run may have removed its folder, or put something else in its place.
+  details = file_details.metadata(path, follow: false) else return
+  if details.kind != :folder { return }
+
+  io.remove_tree(path, durable: false) catch _ {
+    unlock(path, details.device)
+    io.remove_tree(path, durable: false)
+  }
+}
+
+// A test of permissions may leave folders that can't be listed or emptied. No link is followed, and
+// a disk that's mounted there is left alone.
+fn unlock(path: Path, device: Int) {
+  file_details.chmod(path, owner_rights)
   top = io.Folder.open_to_edit(path)
   var waiting: List<Text> = [""]
   while waiting.pop() is some(parent) {
     for entry in top.list(parent) {
-      if entry.stat.kind != :folder { continue }
+      if entry.stat.kind != :folder or entry.stat.device != device { continue }
       child = if parent == "" { entry.name } else { "{parent}/{entry.name}" }
-      file_details.set_metadata(top, child, mode: 0o700)
+      mode = file_details.metadata_in(top, child)?.mode else continue
+      if mode & owner_rights != owner_rights {
+        file_details.set_metadata(top, child, mode: mode | owner_rights)
+      }
+
       waiting.push(child)
     }
   }

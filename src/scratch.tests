@@ -43,6 +43,7 @@ fn reach_outside(folder: Path, route: Route) -> Path {
       file_details.make_symlink("/tmp/outside", folder)
     }
     :swapped_for_hard_link => {
+      file_details.chmod("/tmp", 0o755)  // Stet refuses to change a hard link in a shared folder.
       io.remove(folder)
       file_details.make_hard_link("/tmp/other", folder)
       return "/tmp/other"
