@@ -77,3 +77,20 @@ test "whatever a run's folder leads to is left as it was, and what the run locke
   expect mode_of(outside) == mode
   expect locked_names.all(name => not io.exists("{run_folder}/{name}"))
 }
+
+// A test that uses sudo or a container may leave a folder that isn't the user's.
+test "one folder that can't be unlocked doesn't keep the others from being removed" {
+  names: List<Text> = ["a", "b", "c"]
+  foreign = each(names)
+  run_folder = with_folder(folder => {
+    for name in names {
+      io.make_folders("{folder}/{name}/locked/inner")
+      file_details.chmod("{folder}/{name}/locked", 0)
+    }
+
+    Fs.denied = ["{folder.display()}/{foreign}/locked"]
+    copy folder
+  })
+
+  expect io.list_names(run_folder) == [foreign]
+}
