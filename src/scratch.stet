@@ -52,15 +52,20 @@ fn unlock(path: Path, device: Int) {
   top = io.Folder.open_to_edit(path)
   var waiting: List<Text> = [""]
   while waiting.pop() is some(parent) {
-    for entry in top.list(parent) {
+    // One that belongs to another user stays, and the removal says so.
+    entries = unlock_and_list(top, parent) catch _ { continue }
+    for entry in entries {
       if entry.stat.kind != :folder or entry.stat.device != device { continue }
-      child = if parent == "" { entry.name } else { "{parent}/{entry.name}" }
-      mode = file_details.metadata_in(top, child)?.mode else continue
-      if mode & owner_rights != owner_rights {
-        file_details.set_metadata(top, child, mode: mode | owner_rights)
-      }
-
-      waiting.push(child)
+      waiting.push(if parent == "" { entry.name } else { "{parent}/{entry.name}" })
     }
   }
+}
+
+fn unlock_and_list(top: io.Folder, path: Str) -> List<io.Entry> {
+  if file_details.metadata_in(top, path) is some(details)
+      and details.mode & owner_rights != owner_rights {
+    file_details.set_metadata(top, path, mode: details.mode | owner_rights)
+  }
+
+  top.list(path)
 }
