@@ -19,6 +19,12 @@ chmod +x fresh
 expect_exit 0 measure --budget 100 ./fresh '--seed={seed}'
 [ "$(sort -u seeds | wc -l)" = 73 ] || fail "expected 73 different seeds"
 
+# A relative folder in PATH starts from the user's folder too.
+mkdir bin
+printf '#!/bin/sh\necho mine\nexit 1\n' > bin/test
+chmod +x bin/test
+expect_exit 1 env PATH="bin:$PATH" "$PROGRAM" measure --acceptable 0 --unacceptable 50% --budget 9 test a
+
 # With --in, it starts there, and still has an empty folder.
 expect_exit 3 measure --budget 2 --in . sh -c '[ -f fresh ] && mkdir "$TMPDIR/once"'
 expect_text out '2 counted, 2 passed'
