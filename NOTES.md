@@ -55,8 +55,8 @@
   is left alone, but in a bind mount from the same disk, the owner may regain access to locked folders.
 - In `replay`, the time that a run waits for its output to be read counts toward its limit.
 - A run's input is empty. It gets the user's variables, except those that begin with `STET_`.
-- A relative program path starts from the user's folder. Relative paths in the arguments start from
-  the run's.
+- A relative program path starts from the user's folder, and so does a relative folder of PATH when the
+  program is looked up. Relative paths in the arguments start from the run's.
 - Complaints are the last line of output, and lines with a word such as "error" or a source file and
   line number. Up to 12 are taken from the last MiB. A group shows those of its first run.
 - Failures are streaky if the one-sided exact runs test gives p <= 0.05. If no order of the results

@@ -110,7 +110,7 @@ fn measure(options: Measure) -> u8 {
   }
 
   test_to_run = Test {
-    program: options.program.text(),
+    program: options.program.setting(),
     arguments: options.arguments.texts(),
     start_in: options.start_in?.path(),
     timeout: options.timeout,
@@ -136,7 +136,7 @@ fn measure(options: Measure) -> u8 {
 
 fn replay(options: Replay) -> u8 {
   test_to_run = Test {
-    program: options.program.text(),
+    program: options.program.setting(),
     arguments: options.arguments.texts(),
     start_in: options.start_in?.path(),
     timeout: options.timeout,

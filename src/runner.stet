@@ -8,7 +8,7 @@ import ./scratch
 import ./seeds { Seed }
 
 // With no `start_in`, a run starts in its fresh folder.
-pub data Test { program: Text, arguments: List<Text>, start_in: Path?, timeout: Duration }
+pub data Test { program: Setting, arguments: List<Text>, start_in: Path?, timeout: Duration }
 
 pub const default_timeout = 5m
 
@@ -63,7 +63,7 @@ pub fn run_once(test_to_run: Test, seed: Seed, on_output: fn([u8]) fails io.Erro
 
   outcome_of(status, last_lines(tail), folder) catch e {
     fail CannotStart {
-      program: test_to_run.program,
+      program: copy Str(test_to_run.program),
       folder: test_to_run.start_in?.display(),
       reason: e.reason,
     }
@@ -135,8 +135,10 @@ fn run_in_fresh_folder(
   })
 }
 
-// A relative path means what it did in the user's shell, wherever the run starts.
-fn locate(program: Str) -> Text {
-  is_relative = program.contains("/") and not program.starts_with("/")
-  if is_relative { "{io.real_path(".")}/{program}" } else { program }
+// A relative path, or a relative folder in PATH, means what it did in the user's shell, wherever
+// the run starts.
+fn locate(program: Setting) -> Text {
+  found = exec.which(program)?.display() else "{program}"
+  is_relative = found.contains("/") and not found.starts_with("/")
+  if is_relative { "{io.real_path(".")}/{found}" } else { copy Str(program) }
 }
