@@ -51,6 +51,15 @@ test "different complaints are different groups" {
   expect not are_alike(a, b)
 }
 
+expect not are_alike("--- FAIL: TestOAuth2Login\nFAIL", "--- FAIL: TestS3Upload\nFAIL")
+
+test "Python's tracebacks tell one assertion from another" {
+  expect not are_alike(
+    "  File \"t.py\", line 4, in <module>\n    check(cart)\nAssertionError",
+    "  File \"t.py\", line 9, in <module>\n    check(user)\nAssertionError",
+  )
+}
+
 fn check_clues_are_short_and_safe(output: [u8]) {
   clues = diagnose(:hung, output, "/scratch/run").clues
   expect clues.size <= max_clues
