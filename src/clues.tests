@@ -60,6 +60,39 @@ test "Python's tracebacks tell one assertion from another" {
   )
 }
 
+test "a name tells failures apart, with or without a number in it" {
+  names = [
+    "TestLogin", "TestOAuth2Login", "TestS3Upload", "TestHTTP2", "Utf8Error", "Base64Error",
+    "test_utf8", "test_sha256", "test_ipv6_route", "test_route",
+  ]
+
+  (a, b) = (each(names), each(names))
+  form = each("--- FAIL: NAME (0.01s)", "FAILED t.py::NAME - assert 1 == 2", "NAME: no luck")
+  expect are_alike(form.replace("NAME", a), form.replace("NAME", b)) == (a == b)
+}
+
+test "so does a source line, as each language gives it" (a: u16, b: u16) {
+  form = each(
+    "  File \"/app/cart.py\", line LINE, in total",
+    "cart.py:LINE: in total",
+    "    cart_test.go:LINE: got 3",
+    "  at total (/app/cart.js:LINE:5)",
+    "\tat Cart.total(Cart.java:LINE)",
+    "cart.rb:LINE:in 'total'",
+    "  at src/cart.rs:LINE:9",
+  )
+
+  expect are_alike(form.replace("LINE", "{a}") + "\nbye", form.replace("LINE", "{b}") + "\nbye")
+    == (a == b)
+}
+
+test "neither a name's number nor a generated id does" (a: u64, b: u64) {
+  expect are_alike("worker{a} lost /x/TestCart{a}", "worker{b} lost /x/TestCart{b}")
+  expect are_alike("no job {a.hex(16)} at 0x{a.hex(1)}", "no job {b.hex(16)} at 0x{b.hex(1)}")
+  id = each("x7k2p", "web5d8f9z", "aB3xQ", "Zk9Lm2Qw", "qwe4rty", "01ARZ3NDEKTSV4RRFFQ69G5FAV")
+  expect are_alike("no job {id}", "no job 7")
+}
+
 fn check_clues_are_short_and_safe(output: [u8]) {
   clues = diagnose(:hung, output, "/scratch/run").clues
   expect clues.size <= max_clues
