@@ -7,7 +7,9 @@
   The boundaries are the likelihood ratios `1/alpha` and `beta`. Wald's `(1-beta)/alpha` and
   `beta/(1-alpha)` would save a few runs, but can be wrong more often than the user allowed.
 - **When are two failures the same?** When they ended the same way and printed the same complaints,
-  apart from numbers and temporary names. That's a guess from text, and it never affects the verdict.
+  apart from numbers, punctuation, temporary names and what looks like an id. That's a guess from
+  text, and it never affects the verdict. So "HTTP 404" and "HTTP 500" are one group, as are test_1
+  and test_2, while a random name with no digit can split one. A group shows only its first run.
 - **Do streaks change the verdict?** No. The report warns that the verdict is less sure.
 - **How exact is a boundary?** The evidence is a sum of rounded logarithms. A ratio within one part in
   10^12 of a boundary counts as reaching it, so that exact ties decide, and each run can add an error
@@ -58,7 +60,7 @@
 - A relative program path starts from the user's folder, and so does a relative folder of PATH when the
   program is looked up. Relative paths in the arguments start from the run's.
 - Complaints are the last line of output, and lines with a word such as "error" or a source file and
-  line number. Up to 12 are taken from the last MiB. A group shows those of its first run.
+  line number. Up to 12 are taken from the last MiB.
 - Failures are streaky if the one-sided exact runs test gives p <= 0.05. If no order of the results
   could have, the report says that it can't tell.
 - Each failure and its seed go to standard error at once. A terminal also gets a status line.

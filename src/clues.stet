@@ -22,6 +22,7 @@ const source_extensions: List<Text> = [
   "stet", "swift", "ts",
 ]
 
+const digits = ascii_set("0123456789")
 const word_bytes = ascii_set_where(c => c is 'a'..='z' | 'A'..='Z' | '0'..='9')
 
 const temporary_name_bytes =
@@ -75,7 +76,7 @@ fn without_colors(line: Str) -> Text {
 fn is_complaint(line: Str) -> Bool {
   lower = line.lower_ascii()
   trouble_words.any(word => lower.contains(word))
-    or line.bytes.has(':') and words_of(line).any(word => word.is_line_number)
+    or line.bytes.any(byte => byte is ':' | '"') and words_of(line).any(word => word.is_line_number)
 }
 
 data Word { text: Text, is_line_number: Bool }
@@ -105,8 +106,10 @@ fn end_of_word(line: Str, start: Int) -> Int {
   start + (rest.find_where(byte => byte < 0x80 and not word_bytes.has(byte)) else rest.size)
 }
 
+// Python's tracebacks have `File "cart.py", line 41`.
 fn follows_file(line: Str, at: Int) -> Bool {
-  file = line[..at].strip_suffix(":") else return false
+  before = line[..at]
+  file = (before.strip_suffix(":") else before.strip_suffix("\", line ")) else return false
   (_, some(extension)) = file.cut_last('.') else return false
   line[at].is_digit() and source_extensions.any(known => known == extension)
 }
@@ -126,11 +129,19 @@ fn stable_part(word: Str) -> Text? {
   // A piece of a UUID may happen to have no digit.
   is_hex = word.size >= 4 and word.bytes.all(byte => byte.to_digit(16) is not none)
   if is_hex or word.starts_with("tmp") { return none }
-  if word.is_ascii() {
-    return if word.bytes.any(byte => byte.is_digit()) { none } else { word }
-  }
+  if word.is_ascii() and not is_name(word) { return none }
 
-  // Some languages put no space around a number, so only the digits go. The unit µs goes too.
+  // Only the digits go, as some languages put no space around a number. The unit µs goes too.
   letters = word.bytes.filter(byte => not byte.is_digit()).utf8_lossy()
   if letters == "µs" { none } else { letters }
+}
+
+// Tells a name, such as sha256 or TestS3Upload, from a number with a unit or a generated id. A name
+// with a number in it begins like a word, and only has a capitalized one after the number.
+fn is_name(word: Str) -> Bool {
+  number_at = word.bytes.find_where(byte => byte.is_digit()) else return true
+  rest = word.bytes[word.skip(number_at, digits)..]
+  word.bytes[..number_at] is [_, 'a'..='z', 'a'..='z', ..]
+    and rest is [] | ['A'..='Z', 'a'..='z', ..]
+    and not rest.any(byte => byte.is_digit())
 }
