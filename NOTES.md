@@ -55,7 +55,8 @@
   So does anything that can't be removed, or not within 20 s of an interruption, with a message.
 - Folders that a run has locked are unlocked, so that they can be removed. A disk that it left mounted
   is left alone, but in a bind mount from the same disk, the owner may regain access to locked folders.
-- In `replay`, the time that a run waits for its output to be read counts toward its limit.
+- In `replay`, the time that a run waits for its output to be read counts toward its limit. If it then
+  times out, and one such wait took a tenth of the limit, there's no result, and the exit code is 2.
 - A run's input is empty. It gets the user's variables, except those that begin with `STET_`.
 - A relative program path starts from the user's folder, and so does a relative folder of PATH when the
   program is looked up. Relative paths in the arguments start from the run's.

@@ -80,11 +80,40 @@ fn count_next_run(test_to_run: Test, seed: Seed, edit counted: Tally, resumes: S
   }
 }
 
+// The run ran out of time, but may only have been waiting for a pager.
+pub data HeldUp {}
+
+pub HeldUp is Shown {
+  fn text(self) -> LogLine {
+    "no result, as the run timed out after it waited for its output to be read. Send that to a file."
+  }
+}
+
 // Runs the test once, and finds it interrupted in the same cases as `repeat` would.
 pub fn replay(test_to_run: Test, seed: Seed, on_output: fn([u8]) fails io.Error) -> Outcome {
-  sockets.receive_signals([:cont], resumes => {
-    attempt(test_to_run, seed, resumes, _ => true, on_output)
+  var longest_wait = 0s
+  ran = sockets.receive_signals([:cont], resumes => {
+    attempt(
+      test_to_run,
+      seed,
+      resumes,
+      _ => true,
+      chunk => {
+        started = Clock.monotonic()
+        on_output(chunk) catch e {
+          longest_wait = max(longest_wait, Clock.monotonic() - started)
+          fail e
+        }
+
+        longest_wait = max(longest_wait, Clock.monotonic() - started)
+      },
+    )
   })
+
+  // Short waits don't count, or a run that prints without end could never be found to have hung.
+  has_hung = ran is :failed(failure) and failure.symptom.ending is :hung
+  if has_hung and longest_wait >= test_to_run.timeout / 10 { fail HeldUp {} }
+  ran
 }
 
 fn attempt(
