@@ -91,6 +91,14 @@ fn measure(options: Measure) -> u8 {
       and counted.sprt.follows(asked)
   }
 
+  // There's one series of runs, with the user's time limit, and no run outside it.
+  claim session.repeat.calls.size == 1
+  claim before session.repeat(test_to_run, _) { test_to_run.timeout == options.timeout }
+  claim never uses runner.run_once except [session.repeat]
+
+  // Whether they reach a verdict or are interrupted, they're reported.
+  claim after session.repeat returned _ { report.write called }
+
   // The exit code has the verdict that was reported, or else says that there was trouble.
   claim result == 2 or any report.write(_, counted) returned _ {
     match counted.sprt.verdict() {

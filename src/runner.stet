@@ -42,6 +42,9 @@ pub fn run_once(test_to_run: Test, seed: Seed, on_output: fn([u8]) fails io.Erro
     timeout == test_to_run.timeout and stop.signal == :term and stop.grace == 2s
   }
 
+  // It asks for everything that the test started to be ended with it.
+  claim before exec.run_streaming(_, options, _, _, _, _) { options.group is :tree(_) }
+
   // The test's variables have this seed.
   claim before exec.run_streaming(_, options, _, _, _, _) {
     options.env.any(variable => variable.name == "FLAKY_SEED" and variable.value == "{seed}")

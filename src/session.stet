@@ -65,6 +65,9 @@ fn count_next_run(test_to_run: Test, seed: Seed, edit counted: Tally, resumes: S
     noted_seed == seed and last attempt returned ran and identical(ran, noted)
   }
 
+  // No run brings a verdict until a signal that's on its way has had time to arrive.
+  claim if succeeds and counted.sprt.verdict() is not none { wait_for_late_signal called }
+
   progress.show(counted)
   ran = attempt(test_to_run, seed, resumes, ended => counted.is_news(ended), _ => {}) catch e {
     progress.clear()
@@ -148,7 +151,7 @@ fn attempt(
 
   // A test may answer a shutdown with any exit code. Waiting after every run would make quick tests
   // many times slower, so other results only wait if they'd change what the report concludes.
-  if was_stopped_by_signal(ran) or is_news(ran) { _ = tasks.sleep(signal_lag) }
+  if was_stopped_by_signal(ran) or is_news(ran) { wait_for_late_signal() }
 
   // After Ctrl-Z the test's clock ran on and nobody read its output, so it might seem to have hung.
   was_suspended = drain(resumes)
@@ -173,5 +176,6 @@ fn drain(signals: SignalQueue) -> Bool {
   has_come
 }
 
-// A claim can ask about the calls of this, but not about those in `tasks`.
+// A claim can ask about the calls of these, but not about those in `tasks`.
 fn is_canceled() -> Bool { tasks.is_canceled() }
+fn wait_for_late_signal() { _ = tasks.sleep(signal_lag) }
