@@ -14,6 +14,24 @@ expect clues_of("bell\u{7}") == ["bell\u{fffd}"]
 expect clues_of("can't open /scratch/run/db") == ["can't open $FLAKY_DIR/db"]
 expect clues_of("error 1\nerror 2\nerror 3") == ["error 3"]
 
+test "the usual ways to complain are clues" {
+  line = each(
+    "Aborted",
+    "Assertion x",
+    "Deadlock found",
+    "ERROR x",
+    "Exception in thread",
+    "Expected 3",
+    "FAILED",
+    "fatal: x",
+    "not ok 3",
+    "panic: x",
+    "it timed out",
+  )
+
+  expect clues_of("{line}\nbye") == [line, "bye"]
+}
+
 test "the last 12 complaints are kept" {
   lines = "abcdefghijklm".char_list().map(letter => "error {letter}")
   expect clues_of(lines.join("\n")) == lines[1..]

@@ -16,6 +16,9 @@ expect examined("FF.FFF..F") is some(Streaks { count: 3, longest: 3, .. })
 expect examined(".".repeat(38) + "FF")?.finding == :streaky
 expect examined(".".repeat(37) + "FF")?.finding == :too_few
 
+// By exact binomials, this has a chance of 5.022%.
+expect examined("FFFFFFF.F.F.F.F.................")?.finding == :scattered
+
 fn streaks_in(pattern: Str) -> Int { pattern.split('.').filter(part => part != "").size }
 
 test "the chance and the expected count match a count of every order" {
