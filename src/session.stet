@@ -135,6 +135,9 @@ fn attempt(
       and after runner.run_once returned _ { is_canceled called and drain called }
   }
 
+  // A wait for a late signal comes between the run and the look for that signal.
+  claim before wait_for_late_signal { runner.run_once returned _ and is_canceled never called }
+
   // Otherwise it's always kept, whether it's a pass or a failure.
   claim if is_canceled never returned true and drain never returned true {
     every runner.run_once returned ran { succeeds and identical(result, ran) }
