@@ -15,11 +15,18 @@
   10^12 of a boundary counts as reaching it, so that exact ties decide, and each run can add an error
   of about 10^-16. That shows at extremes: a test that never fails, with `--acceptable 0` and
   `--unacceptable 0.000001%`, is accepted after 299,573,225 runs, which is one too few. Rules 1 and 2
-  hold only to that precision.
+  hold only to that precision. Wider numbers would shrink the error, but not remove it.
 - **What if a test takes the terminal over?** One that ignores SIGTTOU can make itself the foreground
-  job. Ctrl-C then reaches only the test, so that run is a failure, against rule 4, and the program
-  has to be stopped with `kill`. Giving runs no terminal at all would mend that, but one that reads
-  it would then get an error, and not count as hung.
+  job, or put the terminal in raw mode. Ctrl-C then reaches only the test, or nobody, so that run
+  counts, against rule 4, and the program has to be stopped with `kill`. Putting `setsid -w` before
+  the test avoids it. Giving every run no terminal would too, but one that uses /dev/tty would then
+  get an error, where today it may write there, and has hung if it reads.
+- **What if a test sends SIGKILL to its parent?** That's the process that tracks the run. The run is a
+  failure, and what it started keeps running, against rule 6. The program could adopt and kill those,
+  but might then kill a server or a `tee` that the user's shell had started before it.
+- **Should a second Ctrl-C still report?** It ends the program at once, so a long measurement's counts
+  are lost if it comes while a run is being stopped. Ignoring it would keep them, but could leave the
+  user waiting for 30 s.
 - **Should every run wait for a late signal?** Only some do (see below), since 200 ms would make quick
   tests many times slower. So if a shutdown reaches the test first, and it answers with an ordinary
   result, that run can be in the counts of a report that has no verdict, against rule 4.
