@@ -45,6 +45,9 @@ pub fn run_once(test_to_run: Test, seed: Seed, on_output: fn([u8]) fails io.Erro
   // It asks for everything that the test started to be ended with it.
   claim before exec.run_streaming(_, options, _, _, _, _) { options.group is :tree(_) }
 
+  // The test has the user's rights, so it may use sudo.
+  claim before exec.run_streaming(_, options, _, _, _, _) { options.inherits }
+
   // The test's variables have this seed.
   claim before exec.run_streaming(_, options, _, _, _, _) {
     options.env.any(variable => variable.name == "FLAKY_SEED" and variable.value == "{seed}")

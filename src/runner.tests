@@ -75,12 +75,6 @@ test "each run gets its seed, and a folder of its own that's removed afterward" 
   expect io.list_names("/tmp") == ["other"]
 }
 
-// A script can't show this, since those are run without the right to gain privileges.
-test "a run inherits the user's rights, so that it may use sudo" {
-  _ = outcome_with(Script {})
-  expect Exec.start_settings[0].inherits
-}
-
 test "a test that can't start is neither a pass nor a failure" {
   expect run_check() fails CannotStart { reason: some(:missing), .. }
   Exec.register("check", Script { runnable: false })
