@@ -179,7 +179,7 @@ fn shut_down_during(command: Str, codes: [Int], lag: Duration) -> scenarios.Host
   }
 
   process = start_command(command)
-  while Exec.calls.size < codes.size { _ = tasks.sleep(10ms) }
+  while Exec.calls.size < codes.size and process.exit_code() is none { _ = tasks.sleep(10ms) }
   _ = tasks.sleep(1s + lag)
   process.signal(:term)
   expect process.wait_for_exit(10s) == 143
