@@ -11,6 +11,7 @@ from pathlib import Path
 
 PROMPT = "ready> "
 MEASURE = '"$PROGRAM" measure --acceptable 1% --unacceptable 5% --budget 3 --timeout 50s'
+STRICT = '"$PROGRAM" measure --acceptable 0 --unacceptable 50% --budget 9'
 
 # Every run passes, except the one whose number is in the file `hold`. That waits for its exit code
 # to appear in the file `code`. At SIGTERM it takes a while to clean up.
@@ -154,3 +155,25 @@ for name, use in ("reads", "read answer < /dev/tty"), ("sets-modes", "stty -echo
 # A run's input is empty, and isn't the terminal.
 with new_shell("input") as shell:
     expect_text(shell.enter(f"{MEASURE} cat\n"), "Runs: 3 counted, 3 passed, 0 failed")
+
+# Ctrl-C interrupts a run that tries to become the foreground job, or to make the terminal raw.
+TAKE_FOREGROUND = (
+    'python3 -c "import os, signal; signal.signal(signal.SIGTTOU, signal.SIG_IGN);'
+    " os.tcsetpgrp(os.open('/dev/tty', os.O_RDWR), os.getpgrp())\""
+)
+MAKE_RAW = 'trap "" TTOU; stty raw -echo < /dev/tty'
+for name, use in ("takes-foreground", TAKE_FOREGROUND), ("makes-raw", MAKE_RAW):
+    with new_shell(name) as shell:
+        modes = termios.tcgetattr(shell.terminal)
+        (shell.here / "check").write_text(f'#!/bin/sh\n{use}\necho $$ > "$HERE/pid"\nexec sleep 9')
+        shell.start(STRICT, held_run=1)
+        report = shell.enter("\x03")
+        expect_text(report, "Verdict: none")
+        expect_text(report, "Runs: 0 counted")
+        shell.expect_exit_code(128 + signal.SIGINT)
+        assert termios.tcgetattr(shell.terminal) == modes
+
+# An interactive shell is a healthy test.
+with new_shell("interactive") as shell:
+    expect_text(shell.enter(f"{STRICT} bash --norc -ic true\n"), "Runs: 5 counted, 5 passed")
+    shell.expect_exit_code(0)
