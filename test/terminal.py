@@ -9,9 +9,12 @@ import time
 from contextlib import contextmanager
 from pathlib import Path
 
+from terminal_uses import USES
+
 PROMPT = "ready> "
 MEASURE = '"$PROGRAM" measure --acceptable 1% --unacceptable 5% --budget 3 --timeout 50s'
 STRICT = '"$PROGRAM" measure --acceptable 0 --unacceptable 50% --budget 9'
+REPLAY = '"$PROGRAM" replay --seed 1'
 
 # Every run passes, except the one whose number is in the file `hold`. That waits for its exit code
 # to appear in the file `code`. At SIGTERM it takes a while to clean up.
@@ -136,7 +139,7 @@ for code in 0, 1:
 
 # A replay that's suspended gets no result.
 with new_shell("suspended-replay") as shell:
-    shell.start('"$PROGRAM" replay --seed 1', held_run=1)
+    shell.start(REPLAY, held_run=1)
     expect_text(shell.enter("\x1a"), "Stopped")
     (shell.here / "code").write_text("1")
     expect_text(shell.enter("fg\n"), "flaky: interrupted")
@@ -156,22 +159,19 @@ for name, use in ("reads", "read answer < /dev/tty"), ("sets-modes", "stty -echo
 with new_shell("input") as shell:
     expect_text(shell.enter(f"{MEASURE} cat\n"), "Runs: 3 counted, 3 passed, 0 failed")
 
-# Ctrl-C interrupts a run that tries to become the foreground job, or to make the terminal raw.
-TAKE_FOREGROUND = (
-    'python3 -c "import os, signal; signal.signal(signal.SIGTTOU, signal.SIG_IGN);'
-    " os.tcsetpgrp(os.open('/dev/tty', os.O_RDWR), os.getpgrp())\""
-)
-MAKE_RAW = 'trap "" TTOU; stty raw -echo < /dev/tty'
-for name, use in ("takes-foreground", TAKE_FOREGROUND), ("makes-raw", MAKE_RAW):
-    with new_shell(name) as shell:
-        modes = termios.tcgetattr(shell.terminal)
-        (shell.here / "check").write_text(f'#!/bin/sh\n{use}\necho $$ > "$HERE/pid"\nexec sleep 9')
-        shell.start(STRICT, held_run=1)
-        report = shell.enter("\x03")
-        expect_text(report, "Verdict: none")
-        expect_text(report, "Runs: 0 counted")
-        shell.expect_exit_code(128 + signal.SIGINT)
-        assert termios.tcgetattr(shell.terminal) == modes
+# Ctrl-C interrupts a run whatever it has tried with the terminal, which is left as it was.
+for kind, command, ending in (
+    ("measure", STRICT, "Runs: 0 counted, 0 passed, 0 failed"),
+    ("replay", REPLAY, "flaky: interrupted"),
+):
+    for name, (use, _) in USES.items():
+        with new_shell(f"{kind}-{name}") as shell:
+            modes = termios.tcgetattr(shell.terminal)
+            (shell.here / "check").write_text(f'#!/bin/sh\n{use}\necho $$ > "$HERE/pid"\nsleep 30')
+            shell.start(command, held_run=1)
+            expect_text(shell.enter("\x03"), ending)
+            shell.expect_exit_code(128 + signal.SIGINT)
+            assert termios.tcgetattr(shell.terminal) == modes
 
 # An interactive shell is a healthy test.
 with new_shell("interactive") as shell:

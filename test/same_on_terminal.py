@@ -1,0 +1,60 @@
+#!/usr/bin/env python3
+# Checks that the built program gives the same results on a terminal as it does without one.
+import fcntl
+import os
+import select
+import subprocess
+import termios
+from pathlib import Path
+
+from terminal_uses import USES
+
+PROGRAM = os.environ["PROGRAM"]
+
+
+def result_of(command, has_terminal, folder="."):
+    """Returns the exit code and the output, and checks that the terminal was left alone."""
+    screen, terminal = os.openpty()
+    modes = termios.tcgetattr(terminal)
+    ran = subprocess.run(
+        command,
+        cwd=folder,
+        stdin=terminal if has_terminal else subprocess.DEVNULL,
+        stdout=subprocess.PIPE,
+        stderr=subprocess.STDOUT,
+        start_new_session=True,
+        preexec_fn=lambda: has_terminal and fcntl.ioctl(0, termios.TIOCSCTTY, 0),
+    )
+    assert termios.tcgetattr(terminal) == modes, command
+    assert not select.select([screen], [], [], 0)[0], (command, os.read(screen, 4096))
+    os.close(screen)
+    os.close(terminal)
+    return ran.returncode, ran.stdout
+
+
+def expect_either_way(command, code, text):
+    without, on_terminal = result_of(command, False), result_of(command, True)
+    assert without[0] == code and text.encode() in without[1], (command, without)
+    assert on_terminal == without, (command, on_terminal, without)
+
+
+replay = [PROGRAM, "replay", "--seed", "7", "--timeout", "20s"]
+
+# Whatever a run tries with the terminal, it finds none, and is judged by its exit code.
+for use, code in USES.values():
+    ending = f"failed: exit code {code}" if code else "passed"
+    expect_either_way([*replay, "sh", "-c", use], min(code, 1), f"flaky: {ending}\n")
+
+# It gets the same variables, limits, signals and descriptors.
+SURROUNDINGS = """
+env | grep -vF "$FLAKY_DIR" | sort; cat /proc/self/limits; umask; ls /proc/self/fd
+grep -E '^(SigBlk|SigIgn|NoNewPrivs)' /proc/self/status
+"""
+expect_either_way([*replay, "sh", "-c", SURROUNDINGS], 0, "FLAKY_SEED=7")
+expect_either_way(["sh", "-c", '"$@" --in /dev/fd/3 pwd 3< /usr', "sh", *replay], 0, "/usr\n")
+
+# All that the other scripts check holds on a terminal too.
+for name in "run.sh", "reader.sh", "signals.py":
+    os.mkdir(name)
+    code, output = result_of([Path(__file__).resolve().with_name(name)], True, folder=name)
+    assert code == 0, f"{name}: {output.decode(errors='replace')}"
