@@ -16,11 +16,10 @@
   of about 10^-16. That shows at extremes: a test that never fails, with `--acceptable 0` and
   `--unacceptable 0.000001%`, is accepted after 299,573,225 runs, which is one too few. Rules 1 and 2
   hold only to that precision. Wider numbers would shrink the error, but not remove it.
-- **What if a test takes the terminal over?** One that ignores SIGTTOU can make itself the foreground
-  job, or put the terminal in raw mode. Ctrl-C then reaches only the test, or nobody, so that run
-  counts, against rule 4, and the program has to be stopped with `kill`. Putting `setsid -w` before
-  the test avoids it. Giving every run no terminal would too, but one that uses /dev/tty would then
-  get an error, where today it may write there, and has hung if it reads.
+- **What if a test opens my terminal by its own name?** No run is given the terminal, but one that
+  finds a name such as /dev/pts/3, perhaps in `GPG_TTY` or `SSH_TTY`, can open it as any of my programs
+  can. It can't become the foreground job. But if it makes the terminal raw, Ctrl-C reaches nobody,
+  against rules 7 and 9. Only a sandbox could prevent that, and a run has my rights and my variables.
 - **What if a test sends SIGKILL to its parent?** That's the process that tracks the run. The run is a
   failure, and what it started keeps running, against rule 6. The program could adopt and kill those,
   but might then kill a server or a `tee` that the user's shell had started before it.
@@ -42,13 +41,18 @@
    group.
 6. Every run gets an empty folder and a seed that no other run had, and none of its files or
    processes are left for the next.
+7. A run that I interrupt with Ctrl-C never counts, whatever it tries with the terminal.
+8. However often I press Ctrl-C, I get the report of the runs so far.
+9. A run's result doesn't depend on whether I started flaky from a terminal.
 
 ## Other rules
 - A rate has at most nine decimal places as a fraction. A bare `1` is refused, since it may mean 1%.
 - The budget is at most a billion, because seeds don't repeat.
 - Reaching a boundary exactly counts as crossing it, even on the budget's last run.
 - A hung run gets SIGTERM, and SIGKILL two seconds later. It has failed, however it then exits. A run
-  that's stopped for using the terminal has hung too.
+  that stops itself with SIGTTIN or SIGTTOU has hung at once.
+- On a terminal, `ps` shows a second process, "flaky (no terminal)", which does the work. Signals are
+  meant for the first. `stty tostop` doesn't hold back the output of either.
 - SIGINT, SIGTERM, SIGHUP and SIGQUIT interrupt the program, which reports and then ends by that
   signal. A signal that only the test gets is a failure.
 - A shutdown may reach the test first. So the program waits 200 ms for its own signal after a run that

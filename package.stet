@@ -6,5 +6,5 @@ limits src/main.stet
   // --in that's a link below /tmp, as in a CI job's workspace.
   may edit anything
   may run anything
-  only src/runner may use programs
-  only src/runner, src/scratch may use files
+  only src/job, src/runner may use programs
+  only src/job, src/runner, src/scratch may use files

@@ -4,6 +4,7 @@ import io
 import sockets
 import system
 import tasks
+import ./job
 import ./plan { Budget, Plan }
 import ./rate { Rate }
 import ./report
@@ -163,13 +164,21 @@ fn replay(options: Replay) -> u8 {
   }
 }
 
+fn run(command: Flaky) -> u8 {
+  // A process that has a terminal never starts a run, which would share it.
+  claim before runner.run_once { job.has_terminal returned false }
+
+  if job.has_terminal() { return sockets.receive_signals([:cont], job.run_copy) }
+  match command {
+    :measure(options) => measure(options)
+    :replay(options) => replay(options)
+  }
+}
+
 fn main() -> u8 {
   command = cli.read<Flaky>("flaky") catch e { return cli.report(e) }
   (exit_code, received) = sockets.until_signal(session.stop_signals, shutdown_time, () => {
-    match command {
-      :measure(options) => measure(options)
-      :replay(options) => replay(options)
-    }
+    run(command) catch e { io.report(trouble_code, "flaky: {e}") }
   })
 
   if received is some(signal) { Signals.exit_with_signal(signal) }

@@ -3,7 +3,7 @@ import unix
 
 pub type Outcome = passed | failed(Failure) | interrupted
 
-pub type Ending = exited(Int) | killed(Int) | hung | needed_terminal
+pub type Ending = exited(Int) | killed(Int) | hung
 
 // Failures with equal symptoms are counted as the same way of failing.
 pub data Symptom { ending: Ending, fingerprint: Text }
@@ -16,7 +16,6 @@ pub fn Ending.describe(self) -> Text {
     :exited(code) => "exit code {code}"
     :killed(number) => "killed by {signal_name(number)}"
     :hung => "hung"
-    :needed_terminal => "hung waiting for the terminal"
   }
 }
 

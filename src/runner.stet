@@ -96,8 +96,8 @@ fn outcome_of(status: exec.ExitStatus, output: [u8], folder: Str) -> Outcome {
     :exited(0) => return :passed
     :exited(code) => :exited(code)
     :killed(signal) => :killed(signal)
-    :timed_out => :hung
-    :needs_terminal => :needed_terminal
+    // A run has no terminal, but may stop itself with a terminal's signal.
+    :timed_out | :needs_terminal => :hung
     :canceled | :failed(:canceled) => return :interrupted
     :not_runnable => fail NotStarted { reason: none }
     :failed(reason) => fail NotStarted { reason }

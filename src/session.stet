@@ -3,6 +3,7 @@ import io
 import sockets { SignalQueue }
 import tasks
 import unix
+import ./job
 import ./outcome { Outcome }
 import ./progress
 import ./runner { Test }
@@ -14,6 +15,9 @@ pub const stop_signals: List<unix.SignalKind> = [:int, :term, :hup, :quit]
 
 // A shutdown or a canceled CI job signals every process, and may reach the test this much sooner.
 const signal_lag = 200ms
+
+// How often a suspended replay looks whether it may go on.
+const resume_poll = 50ms
 
 // Stops early if it's canceled. If it fails, `counted` still has the runs so far.
 pub fn repeat(test_to_run: Test, edit counted: Tally) {
@@ -102,6 +106,9 @@ pub fn replay(test_to_run: Test, seed: Seed, on_output: fn([u8]) fails io.Error)
       resumes,
       _ => true,
       chunk => {
+        // Nothing is shown during Ctrl-Z.
+        while job.is_suspended() and tasks.sleep(resume_poll) is :woke {}
+
         started = Clock.monotonic()
         on_output(chunk) catch e {
           longest_wait = max(longest_wait, Clock.monotonic() - started)
@@ -169,13 +176,16 @@ fn was_stopped_by_signal(ran: Outcome) -> Bool {
   })
 }
 
-// Returns whether any signal was waiting.
+// Returns whether any signal was waiting. If the job is suspended, it waits for it to resume.
 fn drain(signals: SignalQueue) -> Bool {
   claim result == SignalQueue.next returned some(_)
   claim last SignalQueue.next returned none
 
   var has_come = false
-  while signals.next(wait: 0s) is not none { has_come = true }
+  while signals.next(wait: if job.is_suspended() { forever } else { 0s }) is not none {
+    has_come = true
+  }
+
   has_come
 }
 

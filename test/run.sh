@@ -47,6 +47,8 @@ expect_exit 1 measure --budget 9 --timeout 1s sh -c 'trap "exit 0" TERM; sleep 3
 expect_text out 'hung, in 2 runs'
 expect_exit 1 measure --budget 9 --timeout 1s sh -c 'kill -STOP $$'
 expect_text out 'hung, in 2 runs'
+expect_exit 1 measure --budget 9 --timeout 1s sh -c 'kill -TTIN $$'
+expect_text out 'hung, in 2 runs'
 
 # It has time to clean up after SIGTERM.
 expect_exit 1 "$PROGRAM" replay --seed 1 --timeout 1s \

@@ -1,10 +1,10 @@
 #!/usr/bin/env python3
 # Checks that the built program gives the same results on a terminal as it does without one.
-import fcntl
 import os
 import select
 import subprocess
 import termios
+from concurrent.futures import ThreadPoolExecutor
 from pathlib import Path
 
 from terminal_uses import USES
@@ -17,13 +17,11 @@ def result_of(command, has_terminal, folder="."):
     screen, terminal = os.openpty()
     modes = termios.tcgetattr(terminal)
     ran = subprocess.run(
-        command,
+        ["setsid", "--wait", *(["--ctty"] if has_terminal else []), *command],
         cwd=folder,
         stdin=terminal if has_terminal else subprocess.DEVNULL,
         stdout=subprocess.PIPE,
         stderr=subprocess.STDOUT,
-        start_new_session=True,
-        preexec_fn=lambda: has_terminal and fcntl.ioctl(0, termios.TIOCSCTTY, 0),
     )
     assert termios.tcgetattr(terminal) == modes, command
     assert not select.select([screen], [], [], 0)[0], (command, os.read(screen, 4096))
@@ -53,8 +51,13 @@ grep -E '^(SigBlk|SigIgn|NoNewPrivs)' /proc/self/status
 expect_either_way([*replay, "sh", "-c", SURROUNDINGS], 0, "FLAKY_SEED=7")
 expect_either_way(["sh", "-c", '"$@" --in /dev/fd/3 pwd 3< /usr', "sh", *replay], 0, "/usr\n")
 
-# All that the other scripts check holds on a terminal too.
-for name in "run.sh", "reader.sh", "signals.py":
+
+def run_script_on_terminal(name):
     os.mkdir(name)
     code, output = result_of([Path(__file__).resolve().with_name(name)], True, folder=name)
     assert code == 0, f"{name}: {output.decode(errors='replace')}"
+
+
+# All that these scripts check holds on a terminal too.
+with ThreadPoolExecutor() as pool:
+    list(pool.map(run_script_on_terminal, ["run.sh", "reader.sh", "signals.py"]))

@@ -25,6 +25,7 @@ echo >> runs
 trap 'sleep 0.5; touch cleaned; exit 0' TERM
 echo $$ > new && mv new pid
 until [ -s code ]; do sleep 0.02; done
+echo last words
 exit "$(cat code)"
 """
 
@@ -83,6 +84,9 @@ class Shell:
     def expect_exit_code(self, code):
         expect_text(self.enter('echo "code $?."\n'), f"code {code}.")
 
+    def expect_silence(self):
+        assert not select.select([self.terminal], [], [], 1)[0], os.read(self.terminal, 4096)
+
     def hang_up(self):
         if self.terminal is not None:
             os.close(self.terminal)
@@ -125,33 +129,51 @@ with new_shell("closed") as shell:
     expect_text((shell.here / "report").read_text(), "Runs: 1 counted, 1 passed, 0 failed")
     assert (shell.here / "cleaned").exists() and shell.is_held_run_gone()
 
+# Unless it's under nohup.
+with new_shell("nohup") as shell:
+    shell.start(f"> report nohup {MEASURE}", held_run=2)
+    shell.hang_up()
+    time.sleep(0.5)
+    (shell.here / "code").write_text("0")
+    shell.wait_until(lambda: "Runs:" in (shell.here / "report").read_text())
+    expect_text((shell.here / "report").read_text(), "Runs: 3 counted, 3 passed, 0 failed")
+
 # A run that ends during Ctrl-Z is replaced by another, whether it passed or failed.
 for code in 0, 1:
     with new_shell(f"suspended-{code}") as shell:
         shell.start(MEASURE, held_run=2)
         expect_text(shell.enter("\x1a"), "Stopped")
         (shell.here / "code").write_text(str(code))
+        shell.expect_silence()
+        assert shell.runs_started() == 2
         report = shell.enter("fg\n")
         expect_text(report, "a run was suspended")
         expect_text(report, "Runs: 3 counted, 3 passed, 0 failed")
         shell.expect_exit_code(3)
         assert shell.runs_started() == 4
 
-# A replay that's suspended gets no result.
+# A replay that's suspended gets no result, and its output waits.
 with new_shell("suspended-replay") as shell:
     shell.start(REPLAY, held_run=1)
     expect_text(shell.enter("\x1a"), "Stopped")
     (shell.here / "code").write_text("1")
-    expect_text(shell.enter("fg\n"), "flaky: interrupted")
+    shell.expect_silence()
+    expect_text(shell.enter("fg\n"), "last words\r\nflaky: interrupted")
     shell.expect_exit_code(2)
 
-# A run that reads the terminal or sets its modes has hung, and that's seen long before its time
-# limit. The terminal is left as it was.
-for name, use in ("reads", "read answer < /dev/tty"), ("sets-modes", "stty -echo < /dev/tty"):
+# A suspended job can be killed, and still reports.
+with new_shell("suspended-killed") as shell:
+    shell.start(MEASURE, held_run=2)
+    expect_text(shell.enter("\x1a"), "Stopped")
+    expect_text(shell.enter("kill %1; fg\n"), "Runs: 1 counted, 1 passed, 0 failed")
+    shell.expect_exit_code(128 + signal.SIGTERM)
+
+# A run that reads the terminal or sets its modes can't open it, and is judged as any other is.
+for name in "reads", "sets-modes":
     with new_shell(name) as shell:
         modes = termios.tcgetattr(shell.terminal)
-        report = shell.enter(f"{MEASURE} sh -c '{use}'\n")
-        expect_text(report, "Failure 1: hung waiting for the terminal, in 2 runs")
+        report = shell.enter(f"{MEASURE} sh -c '{USES[name][0]}'\n")
+        expect_text(report, "Failure 1: exit code 2, in 2 runs")
         shell.expect_exit_code(1)
         assert termios.tcgetattr(shell.terminal) == modes
 
