@@ -147,6 +147,19 @@ test "a signal ends the runs, and the one that it interrupts doesn't count" {
   })
 }
 
+test "a second Ctrl-C while a run is being stopped doesn't lose the report" {
+  with_tool(() => {
+    Exec.register("check", Script { steps: [:sleep(10s)], ignores_signals: true })
+    process = start_command(measure_check)
+    _ = tasks.sleep(25s)
+    process.signal(:int)
+    _ = tasks.sleep(500ms)
+    process.signal(:int)
+    expect process.wait_for_exit(10s) == 130
+    expect process.stdout().contains("Runs: 2 counted, 2 passed, 0 failed")
+  })
+}
+
 test "a run doesn't count if the signal reached it just before it reached this program" {
   signal: unix.SignalKind = each(:int, :term, :hup, :quit)
   code = Int(signal.exit_code())
