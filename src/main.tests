@@ -225,9 +225,9 @@ fn is_folder(path: Str) -> Bool {
   scenarios.main_host().edit_disk(disk => disk.is_folder(path))
 }
 
-// Puts a file in the first run's folder, and returns the folder.
+// Puts a file in the latest run's folder, and returns the folder.
 fn use_folder() -> Text {
-  folder = copy Exec.start_settings[0].env[1].value
+  folder = copy Exec.start_settings[Exec.calls.size - 1].env[1].value
   scenarios.write_file("{folder}/deep/file", "")
   expect is_folder(folder)
   folder
@@ -268,6 +268,67 @@ test "a slow folder is removed whenever the signal comes, and if none does" {
     scenarios.set_disk_fault(:ok)
     expect process.wait_for_exit(1m) is some(code) and (code == 143) == (signal_at < answer_at)
     expect not is_folder(folder) and not process.stderr().contains("remove")
+  })
+}
+
+type Gap = Int where 0 <= it <= 4000  // In milliseconds.
+type Gaps = List<Gap> where it.size <= 8
+type Removal = quick | slow | stuck
+
+data Interruption { is_replay: Bool, is_shutdown: Bool, ignores_signals: Bool, removal: Removal }
+
+// Interrupts a run, and then presses Ctrl-C after each gap. Returns how the program ended, how long
+// that took, and whether the run's folder is left.
+fn interrupt(how: Interruption, gaps: [Gap]) -> (CommandResult, Duration, Bool) {
+  passes = if how.is_replay { 0 } else { 2 }
+  for _ in 0..passes { Exec.register_once("check", Script {}) }
+  Exec.register_once("check", Script { steps: [:sleep(1h)], ignores_signals: how.ignores_signals })
+  process = start_command(if how.is_replay { "replay --seed 7 check" } else { measure_check })
+  _ = tasks.sleep(1s)
+  folder = use_folder()
+  if how.removal is not :quick { scenarios.set_disk_fault(:stalled("{folder}/deep")) }
+
+  started = Clock.monotonic()
+  process.signal(if how.is_shutdown { :term } else { :int })
+  took = tasks.cancel_when(
+    () => {
+      if process.wait_for_exit(10s) is none and how.removal is :slow {
+        scenarios.set_disk_fault(:ok)
+      }
+
+      _ = process.wait_for_exit(1m)
+      Clock.monotonic() - started
+    },
+    () => {
+      for gap in gaps {
+        if tasks.sleep(Duration.from_ms(gap)) is :woke { process.signal(:int) }
+      }
+
+      _ = tasks.sleep(forever)
+    },
+  )
+
+  scenarios.set_disk_fault(:ok)
+  exit_code = process.exit_code() else panic("it didn't end")
+  stderr = process.stderr().replace(folder, "FOLDER")
+  (CommandResult { exit_code, stdout: process.stdout(), stderr }, took, is_folder(folder))
+}
+
+test "however often Ctrl-C follows an interruption, that changes nothing" (
+  how: Interruption,
+  gaps: Gaps,
+) {
+  with_tool(() => {
+    (ended, took, is_left) = interrupt(how, gaps)
+    expect ended.exit_code == if how.is_shutdown { 143 } else { 130 }
+    expect took < 30s and is_left == (how.removal is :stuck)
+    if how.is_replay {
+      expect ended.stderr.count("flaky: interrupted\n") == 1
+    } else {
+      expect ended.stdout.count("Runs: 2 counted, 2 passed, 0 failed\n") == 1
+    }
+
+    expect interrupt(how, []) == (ended, took, is_left)
   })
 }
 

@@ -10,6 +10,7 @@ from pathlib import Path
 TEST = """
 mkdir "$HERE/first" 2> /dev/null && exit 0
 mkdir "$HERE/second" 2> /dev/null || exit 0
+trap "$ON_TERM" TERM
 setsid sleep 60 &
 echo $$ $! > "$HERE/new" && mv "$HERE/new" "$HERE/pids"
 exec sleep 60
@@ -32,14 +33,14 @@ def restore_signals():
 class Measurement:
     """A copy of the program that's in its second run."""
 
-    def __init__(self, name, timeout="50s"):
+    def __init__(self, name, timeout="50s", on_term="-"):
         here = Path(name).resolve()
         self.scratch = here / "scratch"
         self.scratch.mkdir(parents=True)
         options = f"measure --acceptable 1% --unacceptable 5% --budget 3 --timeout {timeout}"
         self.process = subprocess.Popen(
             [os.environ["PROGRAM"], *options.split(), "sh", "-c", TEST],
-            env={**os.environ, "HERE": str(here), "TMPDIR": str(self.scratch)},
+            env={**os.environ, "HERE": str(here), "TMPDIR": str(self.scratch), "ON_TERM": on_term},
             stdout=subprocess.PIPE,
             text=True,
             preexec_fn=restore_signals,
@@ -53,7 +54,7 @@ class Measurement:
     def expect_end(self, code, runs):
         report, _ = self.process.communicate(timeout=20)
         assert self.process.returncode == code, (self.process.returncode, report)
-        assert f"Runs: {runs} counted, {runs} passed, 0 failed" in report, report
+        assert report.count(f"Runs: {runs} counted, {runs} passed, 0 failed") == 1, report
         assert not self.has_processes()
         assert not list(self.scratch.iterdir())
 
@@ -62,6 +63,13 @@ for number in signal.SIGINT, signal.SIGTERM, signal.SIGHUP:
     measurement = Measurement(number.name)
     measurement.process.send_signal(number)
     measurement.expect_end(-number, runs=1)
+
+# More of SIGINT changes nothing, while a run that ignores SIGTERM is being stopped.
+measurement = Measurement("repeated", on_term="")
+while measurement.process.poll() is None:
+    measurement.process.send_signal(signal.SIGINT)
+    time.sleep(0.01)
+measurement.expect_end(-signal.SIGINT, runs=1)
 
 # A shutdown may reach the test first.
 measurement = Measurement("shutdown")

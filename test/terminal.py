@@ -121,6 +121,13 @@ for key, number in ("\x03", signal.SIGINT), ("\x1c", signal.SIGQUIT):
         assert (shell.here / "cleaned").exists() and shell.is_held_run_gone()
         assert shell.runs_started() == 2
 
+# So does Ctrl-C that's held down, from before the run is stopped until after the report.
+with new_shell("held-down") as shell:
+    shell.start(f"> report {MEASURE}", held_run=2)
+    shell.wait_until(lambda: os.write(shell.terminal, b"\x03") and PROMPT in shell.screen)
+    assert (shell.here / "report").read_text().count("Runs: 1 counted, 1 passed, 0 failed") == 1
+    assert (shell.here / "cleaned").exists() and shell.is_held_run_gone()
+
 # Closing the terminal does the same.
 with new_shell("closed") as shell:
     shell.start(f"> report {MEASURE}", held_run=2)
