@@ -20,12 +20,13 @@
   finds a name such as /dev/pts/3, perhaps in `GPG_TTY` or `SSH_TTY`, can open it as any of my programs
   can. It can't become the foreground job. But if it makes the terminal raw, Ctrl-C reaches nobody,
   against rules 7 and 9. Only a sandbox could prevent that, and a run has my rights and my variables.
+- **What if the disk with the run's folder stops answering?** A call on a hung mount holds up the whole
+  program. After an interruption it ends at 30 s, or with no terminal at a second SIGINT if the disk
+  hung first, and there's no report, against rule 8. Moving the removal to a thread made quick runs a
+  fifth slower, and Stet's own cleanup of the folder still blocked.
 - **What if a test sends SIGKILL to its parent?** That's the process that tracks the run. The run is a
   failure, and what it started keeps running, against rule 6. The program could adopt and kill those,
   but might then kill a server or a `tee` that the user's shell had started before it.
-- **Should a second Ctrl-C still report?** It ends the program at once, so a long measurement's counts
-  are lost if it comes while a run is being stopped. Ignoring it would keep them, but could leave the
-  user waiting for 30 s.
 - **Should every run wait for a late signal?** Only some do (see below), since 200 ms would make quick
   tests many times slower. So if a shutdown reaches the test first, and it answers with an ordinary
   result, that run can be in the counts of a report that has no verdict, against rule 4.
@@ -54,7 +55,7 @@
 - On a terminal, `ps` shows a second process, "flaky (no terminal)", which does the work. Signals are
   meant for the first. `stty tostop` doesn't hold back the output of either.
 - SIGINT, SIGTERM, SIGHUP and SIGQUIT interrupt the program, which reports and then ends by that
-  signal. A signal that only the test gets is a failure.
+  signal, within 30 s. A signal that only the test gets is a failure.
 - A shutdown may reach the test first. So the program waits 200 ms for its own signal after a run that
   ends by one of those, brings a verdict, fails in a new way, or is a replay.
 - A run during which the program was suspended, as by Ctrl-Z, is interrupted. Another takes its
@@ -62,7 +63,7 @@
 - A test that can't be started isn't a failure. The program stops, reports any earlier runs, and exits
   with 2.
 - A run that exits with 0 passes even if it left processes running.
-- After SIGKILL or a second Ctrl-C there's no report. The run's processes end, but its folder stays.
+- After SIGKILL there's no report. The run's processes end, but its folder stays.
   So does anything that can't be removed, or not within 20 s of an interruption, with a message.
 - Folders that a run has locked are unlocked, so that they can be removed. A disk that it left mounted
   is left alone, but in a bind mount from the same disk, the owner may regain access to locked folders.

@@ -1,7 +1,7 @@
 // flaky: repeats a test until it can say whether its failure rate is acceptable.
 import cli
 import io
-import sockets
+import sockets { SignalQueue }
 import system
 import tasks
 import ./job
@@ -11,6 +11,7 @@ import ./report
 import ./runner { Test }
 import ./seeds { Seed }
 import ./session
+import ./signals
 import ./sprt { Verdict }
 import ./tally { Tally }
 
@@ -68,9 +69,6 @@ type Timeout = Duration where it > 0s, "has to be above 0s"
 // A wrong command line exits with this too.
 const trouble_code: u8 = 2
 
-// After a signal, this is how long there is to stop the run, remove its folder and report.
-const shutdown_time = 30s
-
 // No run gets past the check for an interruption.
 claim never uses runner.run_once except [session.attempt]
 
@@ -80,7 +78,7 @@ table exit_code_of(verdict: Verdict) -> u8 {
   :undecided    => 3
 }
 
-fn measure(options: Measure) -> u8 {
+fn measure(options: Measure, resumes: SignalQueue) -> u8 {
   // The runs are judged by the rates, the risks and the budget that the user gave, and the report
   // names those same ones.
   claim before report.write(asked, counted) {
@@ -94,7 +92,7 @@ fn measure(options: Measure) -> u8 {
 
   // There's one series of runs, with the user's time limit, and no run outside it.
   claim session.repeat.calls.size == 1
-  claim before session.repeat(test_to_run, _) { test_to_run.timeout == options.timeout }
+  claim before session.repeat(test_to_run, _, _) { test_to_run.timeout == options.timeout }
   claim never uses runner.run_once except [session.repeat]
 
   // Whether they reach a verdict or are interrupted, they're reported.
@@ -126,7 +124,7 @@ fn measure(options: Measure) -> u8 {
   }
 
   var counted = Tally.new(asked)
-  session.repeat(test_to_run, edit counted) catch e {
+  session.repeat(test_to_run, edit counted, resumes) catch e {
     Log.line("flaky: {e}")
     if counted.runs() == 0 { return trouble_code }
   }
@@ -143,7 +141,7 @@ fn measure(options: Measure) -> u8 {
   if counted.sprt.verdict() is some(verdict) { exit_code_of(verdict) } else { trouble_code }
 }
 
-fn replay(options: Replay) -> u8 {
+fn replay(options: Replay, resumes: SignalQueue) -> u8 {
   test_to_run = Test {
     program: options.program.setting(),
     arguments: options.arguments.texts(),
@@ -151,7 +149,12 @@ fn replay(options: Replay) -> u8 {
     timeout: options.timeout,
   }
 
-  ran = session.replay(test_to_run, options.seed, chunk => io.write_stdout(chunk)) catch e {
+  ran = session.replay(
+    test_to_run,
+    options.seed,
+    resumes,
+    chunk => io.write_stdout(chunk),
+  ) catch e {
     return io.report(trouble_code, "flaky: {e}")
   }
 
@@ -164,23 +167,18 @@ fn replay(options: Replay) -> u8 {
   }
 }
 
-fn run(command: Flaky) -> u8 {
+fn run(command: Flaky, resumes: SignalQueue) -> u8 {
   // A process that has a terminal never starts a run, which would share it.
   claim before runner.run_once { job.has_terminal returned false }
 
-  if job.has_terminal() { return sockets.receive_signals([:cont], job.run_copy) }
+  if job.has_terminal() { return job.run_copy(resumes) }
   match command {
-    :measure(options) => measure(options)
-    :replay(options) => replay(options)
+    :measure(options) => measure(options, resumes)
+    :replay(options) => replay(options, resumes)
   }
 }
 
 fn main() -> u8 {
   command = cli.read<Flaky>("flaky") catch e { return cli.report(e) }
-  (exit_code, received) = sockets.until_signal(session.stop_signals, shutdown_time, () => {
-    run(command) catch e { io.report(trouble_code, "flaky: {e}") }
-  })
-
-  if received is some(signal) { Signals.exit_with_signal(signal) }
-  exit_code
+  signals.handle(resumes => run(command, resumes) catch e { io.report(trouble_code, "flaky: {e}") })
 }

@@ -321,8 +321,11 @@ test "however often Ctrl-C follows an interruption, that changes nothing" (
   with_tool(() => {
     (ended, took, is_left) = interrupt(how, gaps)
     expect ended.exit_code == if how.is_shutdown { 143 } else { 130 }
-    expect took < 30s and is_left == (how.removal is :stuck)
-    if how.is_replay {
+    expect is_left == (how.removal is :stuck)
+    expect if is_left { took.seconds() == 30 } else { took < 30s }
+    if is_left {
+      expect ended.stdout == ""  // A disk that never answers holds up the report too.
+    } else if how.is_replay {
       expect ended.stderr.count("flaky: interrupted\n") == 1
     } else {
       expect ended.stdout.count("Runs: 2 counted, 2 passed, 0 failed\n") == 1

@@ -2,16 +2,13 @@
 import io
 import sockets { SignalQueue }
 import tasks
-import unix
 import ./job
 import ./outcome { Outcome }
 import ./progress
 import ./runner { Test }
 import ./seeds { Seed, Seeds }
+import ./signals
 import ./tally { Tally }
-
-// The signals that stop the runs. The caller turns them into a cancel.
-pub const stop_signals: List<unix.SignalKind> = [:int, :term, :hup, :quit]
 
 // A shutdown or a canceled CI job signals every process, and may reach the test this much sooner.
 const signal_lag = 200ms
@@ -20,7 +17,7 @@ const signal_lag = 200ms
 const resume_poll = 50ms
 
 // Stops early if it's canceled. If it fails, `counted` still has the runs so far.
-pub fn repeat(test_to_run: Test, edit counted: Tally) {
+pub fn repeat(test_to_run: Test, edit counted: Tally, resumes: SignalQueue) {
   claim counted.sprt.weights == old counted.sprt.weights
   claim counted.sprt.budget == old counted.sprt.budget
 
@@ -41,22 +38,18 @@ pub fn repeat(test_to_run: Test, edit counted: Tally) {
     every count_next_run(_, earlier, _, _) returned _ { earlier != seed }
   }
 
-  sockets.receive_signals([:cont], resumes => repeat_with(test_to_run, edit counted, resumes))
-}
-
-spec fn history_of_attempts() -> [Bool] {
-  attempt.calls
-    .filter(call => call.result is some(:passed | :failed(_)))
-    .map(call => call.result is some(:failed(_)))
-}
-
-fn repeat_with(test_to_run: Test, edit counted: Tally, resumes: SignalQueue) {
   var fresh_seeds = Seeds.new(Random.below(Int.max_value()))
   while counted.sprt.verdict() is none and not is_canceled() {
     invariant every count_next_run(_, earlier, _, _) returned _ { fresh_seeds.used.has(earlier) }
 
     count_next_run(test_to_run, fresh_seeds.next(), edit counted, resumes)
   }
+}
+
+spec fn history_of_attempts() -> [Bool] {
+  attempt.calls
+    .filter(call => call.result is some(:passed | :failed(_)))
+    .map(call => call.result is some(:failed(_)))
 }
 
 fn count_next_run(test_to_run: Test, seed: Seed, edit counted: Tally, resumes: SignalQueue) {
@@ -97,28 +90,31 @@ pub HeldUp is Shown {
 }
 
 // Runs the test once, and finds it interrupted in the same cases as `repeat` would.
-pub fn replay(test_to_run: Test, seed: Seed, on_output: fn([u8]) fails io.Error) -> Outcome {
+pub fn replay(
+  test_to_run: Test,
+  seed: Seed,
+  resumes: SignalQueue,
+  on_output: fn([u8]) fails io.Error,
+) -> Outcome {
   var longest_wait = 0s
-  ran = sockets.receive_signals([:cont], resumes => {
-    attempt(
-      test_to_run,
-      seed,
-      resumes,
-      _ => true,
-      chunk => {
-        // Nothing is shown during Ctrl-Z.
-        while job.is_suspended() and tasks.sleep(resume_poll) is :woke {}
+  ran = attempt(
+    test_to_run,
+    seed,
+    resumes,
+    _ => true,
+    chunk => {
+      // Nothing is shown during Ctrl-Z.
+      while job.is_suspended() and tasks.sleep(resume_poll) is :woke {}
 
-        started = Clock.monotonic()
-        on_output(chunk) catch e {
-          longest_wait = max(longest_wait, Clock.monotonic() - started)
-          fail e
-        }
-
+      started = Clock.monotonic()
+      on_output(chunk) catch e {
         longest_wait = max(longest_wait, Clock.monotonic() - started)
-      },
-    )
-  })
+        fail e
+      }
+
+      longest_wait = max(longest_wait, Clock.monotonic() - started)
+    },
+  )
 
   // Short waits don't count, or a run that prints without end could never be found to have hung.
   has_hung = ran is :failed(failure) and failure.symptom.ending is :hung
@@ -170,19 +166,19 @@ fn attempt(
 
 fn was_stopped_by_signal(ran: Outcome) -> Bool {
   :failed(failure) = ran else return false
-  stop_signals.any(signal => {
+  signals.to_stop.any(signal => {
     failure.symptom.ending == :killed(signal.number)
       or failure.symptom.ending == :exited(signal.exit_code())
   })
 }
 
 // Returns whether any signal was waiting. If the job is suspended, it waits for it to resume.
-fn drain(signals: SignalQueue) -> Bool {
+fn drain(resumes: SignalQueue) -> Bool {
   claim result == SignalQueue.next returned some(_)
   claim last SignalQueue.next returned none
 
   var has_come = false
-  while signals.next(wait: if job.is_suspended() { forever } else { 0s }) is not none {
+  while resumes.next(wait: if job.is_suspended() { forever } else { 0s }) is not none {
     has_come = true
   }
 
