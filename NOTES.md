@@ -76,4 +76,5 @@
   line number. Up to 12 are taken from the last MiB.
 - Failures are streaky if the one-sided exact runs test gives p <= 0.05. If no order of the results
   could have, the report says that it can't tell.
-- Each failure and its seed go to standard error at once. A terminal also gets a status line.
+- Each failure and its seed go to standard error at once. A terminal also gets a status line, and
+  "flaky: stopping..." at any interruption.

@@ -66,10 +66,12 @@ pub fn run_copy(resumes: SignalQueue) -> u8 {
   }
 }
 
+pub fn is_copy() -> Bool { Process.program_name() == :ok(copy_name) }
+
 // Whether this is the copy, and the job is stopped, as by Ctrl-Z. The copy isn't stopped with it,
 // so it has to wait by itself. It's sent SIGCONT when the job resumes.
 pub fn is_suspended() -> Bool {
-  if Process.program_name() != :ok(copy_name) { return false }
+  if not is_copy() { return false }
 
   // If there's no telling, as after a cancel, it's better to go on than to wait for ever.
   status_of(Process.identity().parent).is_stopped catch _ { false }

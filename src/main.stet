@@ -6,6 +6,7 @@ import system
 import tasks
 import ./job
 import ./plan { Budget, Plan }
+import ./progress
 import ./rate { Rate }
 import ./report
 import ./runner { Test }
@@ -178,7 +179,16 @@ fn run(command: Flaky, resumes: SignalQueue) -> u8 {
   }
 }
 
+fn announce_stop(command: Flaky) {
+  if job.is_copy() { return }  // The job has said so.
+  if command is :measure(_) { progress.clear() }
+  progress.note_stopping()
+}
+
 fn main() -> u8 {
   command = cli.read<Flaky>("flaky") catch e { return cli.report(e) }
-  signals.handle(resumes => run(command, resumes) catch e { io.report(trouble_code, "flaky: {e}") })
+  signals.handle(
+    () => announce_stop(command),
+    resumes => run(command, resumes) catch e { io.report(trouble_code, "flaky: {e}") },
+  )
 }

@@ -423,6 +423,31 @@ test "each failure is logged with its seed, and only a terminal gets a status li
   })
 }
 
+test "a terminal is told at once that it's stopping, and only once" {
+  (command, shown) = each(
+    (measure_check, "more to pass\r\u{1b}[Kflaky: stopping..."),
+    ("replay --seed 7 check", "workingflaky: stopping..."),
+  )
+
+  signal: unix.SignalKind = each(:int, :term)
+  with_tool(() => {
+    Exec.register("check", Script {
+      steps: [:stdout("working"), :sleep(1h)],
+      ignores_signals: true,
+    })
+
+    process = start_command(command, has_terminal: true)
+    _ = tasks.sleep(1s)
+    process.signal(signal)
+    _ = tasks.sleep(10ms)
+    expect process.terminal_output().trim_end().ends_with(shown)
+    _ = tasks.sleep(500ms)
+    process.signal(:int)
+    expect process.wait_for_exit(10s) == Int(signal.exit_code())
+    expect process.terminal_output().count("stopping") == 1
+  })
+}
+
 type Kind = passes | passes_noisily | no_route | disk_full | other_code | hangs
 data Run { kind: Kind, is_suspended: Bool }
 type Runs = List<Run> where it.size <= 30

@@ -22,6 +22,10 @@ pub fn note_failure(run_number: Int, seed: Seed, failure: Failure) {
 
 pub fn note_suspension() { Log.line("flaky: a run was suspended, so it doesn't count") }
 
+pub fn note_stopping() {
+  if Terminal.is_terminal(:error) { _ = Stderr.write("flaky: stopping...\n") }
+}
+
 fn draw(line: Str) {
   // The runs go on if the terminal has gone.
   if Terminal.is_terminal(:error) { _ = Stderr.write("\r\u{1b}[K{line}") }

@@ -121,7 +121,21 @@ for key, number in ("\x03", signal.SIGINT), ("\x1c", signal.SIGQUIT):
         assert (shell.here / "cleaned").exists() and shell.is_held_run_gone()
         assert shell.runs_started() == 2
 
-# So does Ctrl-C that's held down, from before the run is stopped until after the report.
+# It says so before the run has cleaned up, and a second Ctrl-C changes nothing.
+with new_shell("twice") as shell:
+    (shell.here / "check").write_text(CHECK.replace("sleep 0.5", "sleep 1.5"))
+    shell.start(MEASURE, held_run=3)
+    shell.press("\x03")
+    shell.wait_until(lambda: "flaky: stopping...\r\n" in shell.screen)
+    assert not (shell.here / "cleaned").exists()
+    time.sleep(0.5)
+    os.write(shell.terminal, b"\x03")
+    report = shell.wait_for_prompt()
+    assert report.count("stopping") == report.count("Runs: 2 counted, 2 passed") == 1, report
+    shell.expect_exit_code(128 + signal.SIGINT)
+    assert (shell.here / "cleaned").exists()
+
+# Nor does Ctrl-C that's held down, from before the run is stopped until after the report.
 with new_shell("held-down") as shell:
     shell.start(f"> report {MEASURE}", held_run=2)
     shell.wait_until(lambda: os.write(shell.terminal, b"\x03") and PROMPT in shell.screen)
