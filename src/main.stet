@@ -91,9 +91,12 @@ fn measure(options: Measure, resumes: SignalQueue) -> u8 {
       and counted.sprt.follows(asked)
   }
 
-  // There's one series of runs, with the user's time limit, and no run outside it.
+  // There's one series of runs, with the user's arguments and time limit, and no run outside it.
   claim session.repeat.calls.size == 1
-  claim before session.repeat(test_to_run, _, _) { test_to_run.timeout == options.timeout }
+  claim before session.repeat(test_to_run, _, _) {
+    test_to_run.arguments == options.arguments.texts() and test_to_run.timeout == options.timeout
+  }
+
   claim never uses runner.run_once except [session.repeat]
 
   // Whether they reach a verdict or are interrupted, they're reported.

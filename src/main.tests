@@ -1,5 +1,6 @@
 // These tests run the real main on a simulated machine. The scripts in test/ use real processes.
 import exec { Script }
+import shlex
 import tasks
 import unix
 import server/scenarios { CommandResult, becomes_true, run_command, start_command }
@@ -93,6 +94,32 @@ test "the options end at the program" {
   with_tool(() => {
     _ = run_command("measure --acceptable 0 --unacceptable 5% --budget 1 check --budget 2 -h")
     expect Exec.calls == [["check", "--budget", "2", "-h"]]
+  })
+}
+
+table Piece | text: Str {
+  letter    | "a"
+  space     | " "
+  newline   | "\n"
+  quote     | "'"
+  dollar    | "$HOME"
+  dashes    | "--"
+  brace     | "\{"
+  seed      | "\{seed}"
+}
+
+type Word = List<Piece> where it.size <= 4
+type Words = List<Word> where it.size <= 5
+
+fn spell(word: Word, seed: Str = "\{seed}") -> Text {
+  word.map(piece => if piece is :seed { seed } else { piece.text }).join("")
+}
+
+test "a run gets its arguments as they were given, apart from the seed" (words: Words) {
+  command = each("measure --acceptable 0 --unacceptable 5% --budget 1", "replay --seed 7")
+  with_tool(() => {
+    _ = run_command("{command} check {words.map(word => shlex.quote(spell(word))).join(" ")}")
+    expect Exec.calls == [["check"] + words.map(word => spell(word, seed_of_run(0)))]
   })
 }
 

@@ -53,6 +53,14 @@ pub fn run_once(test_to_run: Test, seed: Seed, on_output: fn([u8]) fails io.Erro
     options.env.any(variable => variable.name == "FLAKY_SEED" and variable.value == "{seed}")
   }
 
+  // The test gets the arguments as they were given, apart from {seed}. A command that can't be run
+  // has no words.
+  claim before exec.run_streaming(command, _, _, _, _, _) {
+    command.words().is_empty()
+      or command.words()[1..]
+        == test_to_run.arguments.map(argument => argument.replace("\{seed}", "{seed}"))
+  }
+
   // It passes exactly if it's reported to have exited with 0, and a hang is a failure.
   claim if succeeds {
     last run_in_fresh_folder returned (status, _)

@@ -19,6 +19,13 @@ chmod +x fresh
 expect_exit 0 measure --budget 100 ./fresh '--seed={seed}'
 [ "$(sort -u seeds | wc -l)" = 73 ] || fail "expected 73 different seeds"
 
+# It gets its arguments as they were given, even empty ones, apart from {seed}.
+expect_exit 0 "$PROGRAM" replay --seed 7 sh -c 'printf "[%s]" "$@"' test '' 'a b' '' '{seed}-{seed}' '$HOME'
+[ "$(cat out)" = '[][a b][][7-7][$HOME]' ] || fail "the arguments were $(cat out)"
+expect_exit 0 "$PROGRAM" measure --acceptable 0 --unacceptable 50% --budget 9 \
+  sh -c '[ $# = 2 ] && [ -z "$1" ] && [ "$2" = "a b" ]' test '' 'a b'
+expect_text out '5 counted, 5 passed'
+
 # A relative folder in PATH starts from the user's folder too.
 mkdir bin
 printf '#!/bin/sh\necho mine\nexit 1\n' > bin/test
