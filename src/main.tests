@@ -400,6 +400,25 @@ test "the report's command runs a failure again, with its seed and its time limi
   })
 }
 
+test "that command runs the same test in the same place, whatever they're called" (
+  folder: Word,
+  program: Word,
+  words: Words,
+) {
+  (place, name) = ("my{spell(folder)}", "check{spell(program)}")
+  arguments = words.map(word => shlex.quote(spell(word))).join(" ")
+  with_tool(() => {
+    scenarios.write_file("{place}/file", "")
+    Exec.register(name, Script { code: 1 })
+    options = "--acceptable 0 --unacceptable 5% --budget 1 --in {shlex.quote(place)}"
+    printed = run_command("measure {options} {shlex.quote(name)} {arguments}").stdout
+    line = printed.cut_text("To try a seed again:\n  flaky ").1 else panic("no command")
+    expect run_command(line).exit_code == 1
+    expect Exec.calls.size == 2 and Exec.calls[1] == Exec.calls[0]
+    expect Exec.start_settings.all(start => start.folder?.display() == place)
+  })
+}
+
 test "a replay may pass, or not start" {
   with_tool(() => {
     expect run_command("replay --seed 7 check") == CommandResult { stderr: "flaky: passed\n" }

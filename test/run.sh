@@ -123,8 +123,20 @@ expect_exit 1 eval "$(sed -n 's/^  flaky replay/"$PROGRAM" replay/p' out)"
 expect_text out "it's $seed"
 expect_text err 'failed: exit code 5'
 
-# That command has the arguments' own bytes.
+# That command runs the same test in the same place, whatever a shell would make of their names.
 latin1=$(printf 'caf\351')
+flaky() { "$PROGRAM" "$@"; }
+for name in 'my tests' "it's" '$HOME' '~' '*' '-x' 'a;b' 'a\b' '"' "$(printf 'a\nb')" "$latin1"; do
+  mkdir "./$name"
+  printf '#!/bin/sh\npwd -P\nprintf "[%%s]" "$@"\nexit 5\n' > "./$name/check"
+  chmod +x "./$name/check"
+  expect_exit 1 flaky measure --acceptable 0 --unacceptable 50% --budget 9 --in="$name" \
+    "./$name/check" '' "$name"
+  expect_exit 1 eval "$(LC_ALL=C sed '1,/^To try a seed again/d' out)"
+  [ "$(cat out)" = "$(printf '%s\n[][%s]' "$(pwd -P)/$name" "$name")" ] || fail "$name: $(cat out err)"
+done
+
+# It has the arguments' own bytes.
 expect_exit 1 measure --budget 9 false "$latin1"
 LC_ALL=C expect_text out "$latin1"
 
