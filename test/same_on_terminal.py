@@ -43,6 +43,14 @@ for use, code in USES.values():
     ending = f"failed: exit code {code}" if code else "passed"
     expect_either_way([*replay, "sh", "-c", use], min(code, 1), f"flaky: {ending}\n")
 
+LOOKS = "if (: < /dev/tty) 2> /dev/null; then echo terminal; else echo none; fi; wc -c"
+expect_either_way([*replay, "sh", "-c", LOOKS], 0, "none\n0\n")
+
+# Its ending has the same name.
+KILLED = "echo before; kill -USR1 $$"
+expect_either_way([*replay, "sh", "-c", KILLED], 1, "before\nflaky: failed: killed by SIGUSR1\n")
+expect_either_way([*replay, "./no-such-test"], 2, "no-such-test: no such file or folder")
+
 # It gets the same variables, limits, signals and descriptors.
 SURROUNDINGS = """
 env | grep -vF "$FLAKY_DIR" | sort; cat /proc/self/limits; umask; ls /proc/self/fd

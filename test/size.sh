@@ -3,11 +3,11 @@
 set -eu
 . "$(dirname "$0")/helpers.sh"
 
-# A gigabyte of output isn't kept. The test reads the program's peak memory as it ends.
-expect_exit 3 sh -c 'echo $$ > pid; exec "$0" "$@"' \
-  "$PROGRAM" measure --acceptable 1% --unacceptable 5% --budget 1 sh -c '
+# A gigabyte of output isn't kept. As it ends, the test reads the peak memory of the process that
+# does the work, which is above the one that tracks the run.
+expect_exit 3 measure --budget 1 sh -c '
     yes "still working" | head -n 75000000
-    grep VmHWM "/proc/$(cat "$HERE/pid")/status" > "$HERE/peak"
+    grep VmHWM "/proc/$(sed -n "s/^PPid:\s*//p" /proc/$PPID/status)/status" > "$HERE/peak"
     echo "error: gave up"
     exit 1'
 expect_text out '| error: gave up'
