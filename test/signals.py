@@ -71,6 +71,23 @@ while measurement.process.poll() is None:
     time.sleep(0.01)
 measurement.expect_end(-signal.SIGINT, runs=1)
 
+# Among quick runs, SIGINT comes at every stage of one. It brings the report and nothing else.
+for attempt in range(60):
+    started = Path(f"started-{attempt}").resolve()
+    options = "measure --acceptable 50% --unacceptable 50.001% --budget 100000"
+    process = subprocess.Popen(
+        [os.environ["PROGRAM"], *options.split(), "touch", started],
+        stdout=subprocess.PIPE,
+        stderr=subprocess.PIPE,
+        text=True,
+        preexec_fn=restore_signals,
+    )
+    wait_until(started.exists)
+    process.send_signal(signal.SIGINT)
+    report, errors = process.communicate(timeout=20)
+    assert (process.returncode, errors) == (-signal.SIGINT, ""), (process.returncode, errors)
+    assert report.startswith("Verdict: none") and " 0 failed\n" in report, report
+
 # A shutdown may reach the test first.
 measurement = Measurement("shutdown")
 os.kill(measurement.pids[0], signal.SIGTERM)
