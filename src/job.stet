@@ -46,15 +46,13 @@ pub fn run_copy(resumes: SignalQueue) -> u8 {
     :not_runnable => panic("this program is a binary")
   }
 
-  var ended = tasks.cancel_when(
-    () => exec.wait_for_end(child),
-    () => {
-      while resumes.next() is some(signal) { _ = Exec.signal(child, signal, false) }
-    },
-  )
-
-  // Whichever signal came, the copy gets SIGINT, since a new session never starts out ignoring it.
-  if ended is :timed_out { ended = exec.stop(child, :int, forever) }
+  var ended = wait_for_copy(child, resumes)
+  if ended is :timed_out {
+    // Whichever signal came, the copy gets SIGINT, since a new session never starts out ignoring
+    // it. `exec.stop` would add a SIGCONT, which the copy would take for the end of a suspension.
+    _ = Exec.signal(child, :int, false)
+    ended = tasks.uncanceled(forever, () => wait_for_copy(child, resumes))
+  }
 
   match ended {
     :exited(code) => u8(code)
@@ -62,8 +60,18 @@ pub fn run_copy(resumes: SignalQueue) -> u8 {
       if unix.SignalKind.of_number(number) is some(signal) { Signals.exit_with_signal(signal) }
       u8(128 + number)
     }
-    :gone | :timed_out => panic("there's one wait for the copy's end, and it has no time limit")
+    :gone | :timed_out => panic("the copy's end is seen once, by a wait that nothing cuts short")
   }
+}
+
+// Passes on each SIGCONT meanwhile. A cancel gives `:timed_out`.
+fn wait_for_copy(child: exec.Child, resumes: SignalQueue) -> exec.StopResult {
+  tasks.cancel_when(
+    () => exec.wait_for_end(child),
+    () => {
+      while resumes.next() is some(signal) { _ = Exec.signal(child, signal, false) }
+    },
+  )
 }
 
 pub fn is_copy() -> Bool { Process.program_name() == :ok(copy_name) }
