@@ -1,21 +1,6 @@
 # Notes
 
 ## Open questions about the spec
-- **Does a run start in its fresh folder?** The spec doesn't say. It does by default. Test runners
-  that need the project's folder get `--in .`, and then find the fresh one in `TMPDIR`.
-- **How sure is a verdict?** The spec gives no error rates, so each is 5% unless the user sets it.
-  The boundaries are the likelihood ratios `1/alpha` and `beta`. Wald's `(1-beta)/alpha` and
-  `beta/(1-alpha)` would save a few runs, but can be wrong more often than the user allowed.
-- **When are two failures the same?** When they ended the same way and printed the same complaints,
-  apart from numbers, punctuation, temporary names and what looks like an id. That's a guess from
-  text, and it never affects the verdict. So "HTTP 404" and "HTTP 500" are one group, as are test_1
-  and test_2, while a random name with no digit can split one. A group shows only its first run.
-- **Do streaks change the verdict?** No. The report warns that the verdict is less sure.
-- **How exact is a boundary?** The evidence is a sum of rounded logarithms. A ratio within one part in
-  10^12 of a boundary counts as reaching it, so that exact ties decide, and each run can add an error
-  of about 10^-16. That shows at extremes: a test that never fails, with `--acceptable 0` and
-  `--unacceptable 0.000001%`, is accepted after 299,573,225 runs, which is one too few. Rules 1 and 2
-  hold only to that precision. Wider numbers would shrink the error, but not remove it.
 - **What if a test opens my terminal by its own name?** No run is given the terminal, but one that
   finds a name such as /dev/pts/3, perhaps in `GPG_TTY` or `SSH_TTY`, can open it as any of my programs
   can. It can't become the foreground job. But if it makes the terminal raw, Ctrl-C reaches nobody,
@@ -24,12 +9,6 @@
   program. After an interruption it ends at 30 s, or with no terminal at a second SIGINT if the disk
   hung first, and there's no report, against rule 8. Moving the removal to a thread made quick runs a
   fifth slower, and Stet's own cleanup of the folder still blocked.
-- **What if a test sends SIGKILL to its parent?** That's the process that tracks the run. The run is a
-  failure, and what it started keeps running, against rule 6. The program could adopt and kill those,
-  but might then kill a server or a `tee` that the user's shell had started before it.
-- **Should every run wait for a late signal?** Only some do (see below), since 200 ms would make quick
-  tests many times slower. So if a shutdown reaches the test first, and it answers with an ordinary
-  result, that run can be in the counts of a report that has no verdict, against rule 4.
 
 ## Rules that must always hold
 1. It stops at the first run that crosses a decision boundary, and never goes over my budget. It
@@ -47,6 +26,18 @@
 9. A run's result doesn't depend on whether I started flaky from a terminal.
 
 ## Other rules
+- The boundaries are the likelihood ratios `1/alpha` and `beta`, and not Wald's, which can be wrong
+  more often than the user allowed.
+- The evidence is a sum of rounded logarithms. A ratio within one part in 10^12 of a boundary counts as
+  reaching it, so that exact ties decide, and each run can add an error of about 10^-16. Rules 1 and 2
+  hold to that precision: with `--acceptable 0` and `--unacceptable 0.000001%`, a test that never
+  fails is accepted after 299,573,225 runs, which is one too few.
+- Streaks never change the verdict. The report warns that it's less sure.
+- Two failures are the same if they ended the same way and printed the same complaints, apart from
+  numbers, punctuation, temporary names and what looks like an id. A random name with no digit can
+  split a group. A group shows only its first run, and grouping never affects the verdict.
+- A test that sends SIGKILL to its parent, the process that tracks the run, has failed. What it started
+  keeps running, as an exception to rule 6.
 - A rate has at most nine decimal places as a fraction. A bare `1` is refused, since it may mean 1%.
 - The budget is at most a billion, because seeds don't repeat.
 - Reaching a boundary exactly counts as crossing it, even on the budget's last run.
@@ -57,7 +48,9 @@
 - SIGINT, SIGTERM, SIGHUP and SIGQUIT interrupt the program, which reports and then ends by that
   signal, within 30 s. A signal that only the test gets is a failure.
 - A shutdown may reach the test first. So the program waits 200 ms for its own signal after a run that
-  ends by one of those, brings a verdict, fails in a new way, or is a replay.
+  ends by one of those, brings a verdict, fails in a new way, or is a replay. It doesn't wait after
+  other runs, so as an exception to rule 4, one that answers a shutdown with an ordinary result can be
+  in the counts of a report that has no verdict.
 - A run during which the program was suspended, as by Ctrl-Z, is interrupted. Another takes its
   place, except in `replay`, which says so and exits with 2.
 - A test that can't be started isn't a failure. The program stops, reports any earlier runs, and exits

@@ -73,6 +73,9 @@ const trouble_code: u8 = 2
 // No run gets past the check for an interruption.
 claim never uses runner.run_once except [session.attempt]
 
+// A process that has a terminal never starts a run, which would share it.
+claim before runner.run_once { job.has_terminal returned false }
+
 table exit_code_of(verdict: Verdict) -> u8 {
   :acceptable   => 0
   :unacceptable => 1
@@ -172,9 +175,6 @@ fn replay(options: Replay, resumes: SignalQueue) -> u8 {
 }
 
 fn run(command: Flaky, resumes: SignalQueue) -> u8 {
-  // A process that has a terminal never starts a run, which would share it.
-  claim before runner.run_once { job.has_terminal returned false }
-
   if job.has_terminal() { return job.run_copy(resumes) }
   match command {
     :measure(options) => measure(options, resumes)
