@@ -1,14 +1,7 @@
 # Notes
 
 ## Open questions about the spec
-- **What if a test opens my terminal by its own name?** No run is given the terminal, but one that
-  finds a name such as /dev/pts/3, perhaps in `GPG_TTY` or `SSH_TTY`, can open it as any of my programs
-  can. It can't become the foreground job. But if it makes the terminal raw, Ctrl-C reaches nobody,
-  against rules 7 and 9. Only a sandbox could prevent that, and a run has my rights and my variables.
-- **What if the disk with the run's folder stops answering?** A call on a hung mount holds up the whole
-  program. After an interruption it ends at 30 s, or with no terminal at a second SIGINT if the disk
-  hung first, and there's no report, against rule 8. Moving the removal to a thread made quick runs a
-  fifth slower, and Stet's own cleanup of the folder still blocked.
+None.
 
 ## Rules that must always hold
 1. It stops at the first run that crosses a decision boundary, and never goes over my budget. It
@@ -20,12 +13,27 @@
 5. The passes and the failure groups add up to the counted runs, and each failure's seed is in its
    group.
 6. Every run gets an empty folder and a seed that no other run had, and none of its files or
-   processes are left for the next.
+   processes are left for the next with its job number.
 7. A run that I interrupt with Ctrl-C never counts, whatever it tries with the terminal.
 8. However often I press Ctrl-C, I get the report of the runs so far.
 9. A run's result doesn't depend on whether I started flaky from a terminal.
+10. Given the same results in starting order, the verdict and the counted runs are the same for any
+    `--jobs`.
+11. No more than `--jobs` runs are going at once, and no two of those share a job number.
+12. However a measurement ends, short of SIGKILL, every run that it started is cleared up.
+
+README.md's limits give two exceptions that the owner has accepted: a test that opens the terminal by
+its own name, to rules 7 and 9, and a disk that stops answering, to rules 8 and 12.
 
 ## Other rules
+- Results are counted in the order that the runs started. A run is going until it's been cleared up,
+  and then another starts with its job number, even if earlier ones are still going.
+- No run starts beyond the budget, or once a verdict is sure to come before it, however the unfinished
+  runs end.
+- At a verdict, the runs still going are stopped together, as at Ctrl-C. That isn't a failure. After an
+  interruption, the report counts only the runs before the first unfinished one.
+- A run that failed by itself after the last counted one is listed below the groups, in starting order.
+- Clearing up after one run never ends or fails another.
 - The boundaries are the likelihood ratios `1/alpha` and `beta`, and not Wald's, which can be wrong
   more often than the user allowed.
 - The evidence is a sum of rounded logarithms. A ratio within one part in 10^12 of a boundary counts as
@@ -51,10 +59,10 @@
   ends by one of those, brings a verdict, fails in a new way, or is a replay. It doesn't wait after
   other runs, so as an exception to rule 4, one that answers a shutdown with an ordinary result can be
   in the counts of a report that has no verdict.
-- A run during which the program was suspended, as by Ctrl-Z, is interrupted. Another takes its
-  place, except in `replay`, which says so and exits with 2.
-- A test that can't be started isn't a failure. The program stops, reports any earlier runs, and exits
-  with 2.
+- A run during which the program was suspended, as by Ctrl-Z, is interrupted. Once it has ended, another
+  takes its place in the order, except in `replay`, which says so and exits with 2.
+- A test that can't be started isn't a failure. No later run starts, and the earlier ones finish and
+  are reported. If they bring a verdict it stands, and otherwise the exit code is 2.
 - A run that exits with 0 passes even if it left processes running.
 - After SIGKILL there's no report. The run's processes end, but its folder stays.
   So does anything that can't be removed, or not within 20 s of an interruption, with a message.
