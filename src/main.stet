@@ -16,8 +16,8 @@ import ./signals
 import ./sprt { Verdict }
 import ./tally { Tally }
 
-// Says how flaky a test is. Each run gets an empty folder, named in FLAKY_DIR and TMPDIR, and a
-// seed, which is in FLAKY_SEED and replaces {seed} in the arguments.
+// Says how flaky a test is. Each run gets an empty folder, named in FLAKY_DIR and TMPDIR, a job
+// number in FLAKY_JOB, and a seed, which is in FLAKY_SEED and replaces {seed} in the arguments.
 type Flaky =
   | measure(Measure)  // repeat a test until there's a verdict
   | replay(Replay)    // run a test once with a seed, and show its output

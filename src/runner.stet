@@ -12,6 +12,9 @@ pub data Test { program: Setting, arguments: List<Text>, start_in: Path?, timeou
 
 pub const default_timeout = 5m
 
+// No two runs that are going have the same one, so a test can choose a port by it.
+pub type JobNumber = Int where 1 <= it <= 256
+
 // The test didn't start, so there's no result to count.
 pub data CannotStart { program: Text, folder: Text?, reason: system.FsError? }
 
@@ -34,7 +37,12 @@ const grace = 2s
 // A test may print without end, so only this much is searched for clues.
 const kept_output_bytes = 1 << 20
 
-pub fn run_once(test_to_run: Test, seed: Seed, on_output: fn([u8]) fails io.Error) -> Outcome {
+pub fn run_once(
+  test_to_run: Test,
+  seed: Seed,
+  job_number: JobNumber,
+  on_output: fn([u8]) fails io.Error,
+) -> Outcome {
   // It starts the test once, with the whole time limit, and two seconds between SIGTERM and
   // SIGKILL.
   claim exec.run_streaming.calls.size <= 1
@@ -48,9 +56,12 @@ pub fn run_once(test_to_run: Test, seed: Seed, on_output: fn([u8]) fails io.Erro
   // The test has the user's rights, so it may use sudo.
   claim before exec.run_streaming(_, options, _, _, _, _) { options.inherits }
 
-  // The test's variables have this seed.
+  // The test's variables have this seed and this job number.
   claim before exec.run_streaming(_, options, _, _, _, _) {
     options.env.any(variable => variable.name == "FLAKY_SEED" and variable.value == "{seed}")
+      and options.env.any(variable => {
+        variable.name == "FLAKY_JOB" and variable.value == "{job_number}"
+      })
   }
 
   // The test gets the arguments as they were given, apart from {seed}. A command that can't be run
@@ -69,7 +80,7 @@ pub fn run_once(test_to_run: Test, seed: Seed, on_output: fn([u8]) fails io.Erro
   }
 
   var tail = List<u8>()
-  (status, folder) = run_in_fresh_folder(test_to_run, seed, chunk => {
+  (status, folder) = run_in_fresh_folder(test_to_run, seed, job_number, chunk => {
     on_output(chunk)
     tail.extend(chunk)
     if tail.size > 2 * kept_output_bytes { tail.remove_range(0, kept_output_bytes / 2) }
@@ -119,6 +130,7 @@ fn outcome_of(status: exec.ExitStatus, output: [u8], folder: Str) -> Outcome {
 fn run_in_fresh_folder(
   test_to_run: Test,
   seed: Seed,
+  job_number: JobNumber,
   on_output: fn([u8]) fails io.Error,
 ) -> (exec.ExitStatus, Text) {
   arguments = test_to_run.arguments.map(argument => argument.replace("\{seed}", "{seed}"))
@@ -135,6 +147,7 @@ fn run_in_fresh_folder(
         exec.Variable { name: "FLAKY_SEED", value: "{seed}" },
         exec.Variable { name: "FLAKY_DIR", value: folder },
         exec.Variable { name: "TMPDIR", value: folder },
+        exec.Variable { name: "FLAKY_JOB", value: "{job_number}" },
       ],
     }
 

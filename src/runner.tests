@@ -18,7 +18,7 @@ with Env = FakeEnv { vars: Map(), arguments: [] },
 
 fn run_check() -> Outcome {
   check = Test { program: "check", arguments: ["--seed=\{seed}"], start_in: none, timeout: 1m }
-  run_once(check, 7, _ => {})
+  run_once(check, 7, 3, _ => {})
 }
 
 fn outcome_with(script: Script) -> Text {
@@ -66,11 +66,12 @@ test "unless that line is all there is" {
     == "exit code 1: {"!".repeat(300)}"
 }
 
-test "each run gets its seed, and a folder of its own that's removed afterward" {
+test "each run gets its seed, its job number, and a folder of its own that's removed afterward" {
   _ = outcome_with(Script {})
   _ = run_check()
   expect Exec.calls[0] == ["check", "--seed=7"]
   expect Exec.start_settings[0].env[0].value == "7"
+  expect Exec.start_settings[0].env[3].value == "3"
   expect Exec.start_settings[0].folder?.display() != Exec.start_settings[1].folder?.display()
   expect io.list_names("/tmp") == ["other"]
 }

@@ -33,7 +33,7 @@ pub fn repeat(test_to_run: Test, edit counted: Tally, resumes: SignalQueue) {
   claim counted.sprt.failed == old counted.sprt.failed + history_of_attempts()
 
   // Every run is of the test that was asked for, with a seed that no earlier run had.
-  claim before runner.run_once(started, _, _) { identical(started, test_to_run) }
+  claim before runner.run_once(started, _, _, _) { identical(started, test_to_run) }
   claim before count_next_run(_, seed, _, _) {
     every count_next_run(_, earlier, _, _) returned _ { earlier != seed }
   }
@@ -57,7 +57,7 @@ fn count_next_run(test_to_run: Test, seed: Seed, edit counted: Tally, resumes: S
   claim runner.run_once.calls.size == 1
 
   // The run gets this seed, and is counted under it, just as it came out.
-  claim before runner.run_once(_, given, _) { given == seed }
+  claim before runner.run_once(_, given, _, _) { given == seed }
   claim before Tally.record(_, noted_seed, noted) {
     noted_seed == seed and last attempt returned ran and identical(ran, noted)
   }
@@ -149,7 +149,7 @@ fn attempt(
   // A test that didn't start gets no result.
   claim if runner.run_once failed _ { fails or result is :interrupted }
 
-  ran = runner.run_once(test_to_run, seed, on_output) catch e {
+  ran = runner.run_once(test_to_run, seed, 1, on_output) catch e {
     // Canceling the task also makes its file calls fail, which isn't worth reporting.
     if is_canceled() { return :interrupted }
     fail e

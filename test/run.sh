@@ -11,6 +11,7 @@ set -e
 [ "$PWD" = "$FLAKY_DIR" ]
 [ "$PWD" = "$TMPDIR" ]
 [ "$1" = "--seed=$FLAKY_SEED" ]
+[ "$FLAKY_JOB" = 1 ]
 mkdir -p deep/er
 ln -s "$HERE" deep/link
 echo "$FLAKY_SEED" >> "$HERE/seeds"
@@ -39,9 +40,9 @@ ln -s /usr linked
 expect_exit 0 "$PROGRAM" replay --seed 1 --in linked test -d bin
 
 # It gets the user's variables, except Stet's and those that flaky sets, and none of their input.
-echo typed | expect_exit 0 env MINE=kept STET_MINE=dropped FLAKY_SEED=9 "$PROGRAM" replay --seed 1 \
-  sh -c 'echo "$MINE, ${STET_MINE-unset}, $FLAKY_SEED, [$(cat)]"'
-expect_text out 'kept, unset, 1, []'
+echo typed | expect_exit 0 env MINE=kept STET_MINE=dropped FLAKY_SEED=9 FLAKY_JOB=9 \
+  "$PROGRAM" replay --seed 1 sh -c 'echo "$MINE, ${STET_MINE-unset}, $FLAKY_SEED, $FLAKY_JOB, [$(cat)]"'
+expect_text out 'kept, unset, 1, 1, []'
 
 # TMPDIR may be a relative path, and a link.
 ln -s scratch linked-scratch
