@@ -5,7 +5,7 @@
 import ./plan { Budget, Weights }
 
 // Every number of failures from `fewest` to `most`.
-data Span { fewest: Int, most: Int }
+data Span { fewest: Int, most: Int } where fewest <= most
 
 // A run's place is the number of runs before it in the starting order.
 pub type Outlook {
@@ -22,13 +22,43 @@ pub type Outlook {
   claim @first_open <= @results.size
   claim every place in 0..@first_open { @results[place] is not none }
   claim @first_open == @results.size or @results[@first_open] is none
+  claim @spans[0] == Span { fewest: 0, most: 0 }
+  claim every place in 0..@results.size {
+    @spans[place + 1] == widen(@weights, place, @spans[place], @results[place])
+  }
+
+  claim every method { @weights == old @weights and @budget == old @budget }
+
+// Whether the first `runs` runs can end with this many failures, and no boundary crossed on the
+// way.
+pub spec fn can_reach(weights: Weights, results: [Bool?], runs: Int, failures: Int) -> Bool {
+  if runs <= 0 { return failures == 0 }
+  if runs > results.size or not is_between(weights, runs, failures) { return false }
+  latest = results[runs - 1]
+  (latest is not some(true) and can_reach(weights, results, runs - 1, failures))
+    or (latest is not some(false) and can_reach(weights, results, runs - 1, failures - 1))
+}
+
+pub spec fn is_between(weights: Weights, runs: Int, failures: Int) -> Bool {
+  -weights.to_accept
+    < failures * weights.per_failure - (runs - failures) * weights.per_pass
+    < weights.to_reject
+}
+
+spec fn holds(span: Span?, failures: Int) -> Bool {
+  span is some(ends) and ends.fewest <= failures <= ends.most
+}
 
 pub fn Outlook.new(weights: Weights, budget: Budget) -> Outlook { Outlook { weights, budget } }
 
 // Whether a run in this place is counted for some way that the earlier ones may end.
 pub fn Outlook.can_count(self, place: Size) -> Bool {
   require place <= @results.size
+  claim result
+    == (place < @budget and any failures: Int { can_reach(@weights, @results, place, failures) })
 
+  proof spans_are_exact(self, place)
+  prove if @spans[place] is some(span) { can_reach(@weights, @results, place, span.fewest) }
   place < @budget and @spans[place] is not none
 }
 
@@ -47,6 +77,11 @@ pub fn Outlook.set(edit self, place: Size, is_failure: Bool?) {
 
   @results[place] = is_failure
   for later in place..@results.size {
+    invariant @spans.size == @results.size + 1 and @spans[0] == (old @spans)[0]
+    invariant every done in 0..later {
+      @spans[done + 1] == widen(@weights, done, @spans[done], @results[done])
+    }
+
     @spans[later + 1] = widen(@weights, later, @spans[later], @results[later])
   }
 
@@ -69,4 +104,20 @@ fn widen(weights: Weights, place: Size, before: Span?, is_failure: Bool?) -> Spa
 
 fn evidence(weights: Weights, runs: Int, failures: Int) -> i128 {
   i128(failures) * weights.per_failure - i128(runs - failures) * weights.per_pass
+}
+
+proof fn spans_are_exact(outlook: Outlook, place: Size) {
+  require place <= outlook.results.size
+  claim every failures: Int {
+    holds(outlook.spans[place], failures)
+      == can_reach(outlook.weights, outlook.results, place, failures)
+  }
+
+  if place > 0 {
+    spans_are_exact(outlook, place - 1)
+    prove if outlook.spans[place - 1] is some(span) {
+      can_reach(outlook.weights, outlook.results, place - 1, span.fewest)
+        and can_reach(outlook.weights, outlook.results, place - 1, span.most)
+    }
+  }
 }
