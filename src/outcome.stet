@@ -11,6 +11,15 @@ pub data Symptom { ending: Ending, fingerprint: Text }
 // `clues` are the lines of output that seem to say what went wrong.
 pub data Failure { symptom: Symptom, clues: List<Text> }
 
+// An interrupted run has neither passed nor failed.
+pub fn Outcome.is_failure(self) -> Bool? {
+  match self {
+    :passed => false
+    :failed(_) => true
+    :interrupted => none
+  }
+}
+
 pub fn Ending.describe(self) -> Text {
   match self {
     :exited(code) => "exit code {code}"
