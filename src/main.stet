@@ -9,12 +9,12 @@ import ./plan { Budget, Plan }
 import ./progress
 import ./rate { Rate }
 import ./report
-import ./runner { Test }
-import ./seeds { Seed }
+import ./runner { JobNumber, Test }
+import ./schedule { Schedule }
+import ./seeds { Seed, Seeds }
 import ./session
 import ./signals
 import ./sprt { Verdict }
-import ./tally { Tally }
 
 // Says how flaky a test is. Each run gets an empty folder, named in FLAKY_DIR and TMPDIR, a job
 // number in FLAKY_JOB, and a seed, which is in FLAKY_SEED and replaces {seed} in the arguments.
@@ -30,6 +30,7 @@ data Measure {
   budget: Budget,                             // the most runs to count
   alpha: Risk = rate.percent(5),              // the risk of rejecting an acceptable test
   beta: Risk = rate.percent(5),               // the risk of accepting an unacceptable test
+  jobs: JobNumber = 1,                        // the most runs going at once
   timeout: Timeout = runner.default_timeout,  // a run that takes longer has hung
   start_in: cli.File?,                        // start each run here, and not in its empty folder
   program: cli.Setting,
@@ -42,6 +43,7 @@ Measure is cli.Cli {
   budget as "--budget RUNS"
   alpha as "--alpha RATE"
   beta as "--beta RATE"
+  jobs as "--jobs N"
   timeout as "--timeout DURATION"
   start_in as "--in FOLDER"
   program as "PROGRAM"
@@ -70,8 +72,8 @@ type Timeout = Duration where it > 0s, "has to be above 0s"
 // A wrong command line exits with this too.
 const trouble_code: u8 = 2
 
-// No run gets past the check for an interruption.
-claim never uses runner.run_once except [session.attempt]
+// No run gets past the checks for an interruption.
+claim never uses runner.run_once except [session.attempt, session.carry_out]
 
 // A process that has a terminal never starts a run, which would share it.
 claim before runner.run_once { job.has_terminal returned false }
@@ -130,11 +132,13 @@ fn measure(options: Measure, resumes: SignalQueue) -> u8 {
     timeout: options.timeout,
   }
 
-  var counted = Tally.new(asked)
-  session.repeat(test_to_run, edit counted, resumes) catch e {
+  var runs = Schedule.new(asked, options.jobs, Seeds.new(Random.below(Int.max_value())))
+  session.repeat(test_to_run, edit runs, resumes) catch e {
     Log.line("flaky: {e}")
-    if counted.runs() == 0 { return trouble_code }
+    if runs.counted.runs() == 0 { return trouble_code }
   }
+
+  counted = runs.counted
 
   // The advice repeats the user's arguments, which needn't be UTF-8.
   advice = system.raw_name_bytes(report.advice(test_to_run, counted))

@@ -1,6 +1,7 @@
 // These tests run the real main on a simulated machine. The scripts in test/ use real processes.
 import exec { Script }
 import shlex
+import sim
 import tasks
 import unix
 import server/scenarios { CommandResult, becomes_true, run_command, start_command }
@@ -150,6 +151,9 @@ test "a wrong command line runs nothing" {
     ("--acceptable 1% --unacceptable 5% --budget 9 --alpha 0", "--alpha"),
     ("--acceptable 1% --unacceptable 5% --budget 9 --beta 100%", "--beta"),
     ("--acceptable 1% --unacceptable 5% --budget 9 --timeout 0s", "--timeout"),
+    ("--acceptable 1% --unacceptable 5% --budget 9 --jobs 0", "--jobs"),
+    ("--acceptable 1% --unacceptable 5% --budget 9 --jobs 257", "--jobs"),
+    ("--acceptable 1% --unacceptable 5% --budget 9 --jobs 1.5", "--jobs"),
   )
 
   with_tool(() => {
@@ -597,5 +601,118 @@ test "trouble with the machine is never taken for a failure of the test" {
     if ran.exit_code == 0 {
       expect not has_failed and ran.stdout.contains("Runs: 2 counted, 2 passed, 0 failed")
     }
+  })
+}
+
+// One failure decides, and so do 29 passes.
+const strict = "measure --acceptable 0 --unacceptable 10% --budget 100 --timeout 1m"
+
+fn lasting(time: Duration, code: Int = 0) -> Script { Script { steps: [:sleep(time)], code } }
+
+// Starts a measurement whose first runs play these scripts.
+fn start_runs(options: Str, scripts: [Script]) -> scenarios.HostProcess {
+  sim.set_max_delay(0ms)  // Runs that start together then take the scripts in order.
+  for script in scripts { Exec.register_once("check", script) }
+  start_command("{options} check")
+}
+
+fn is_cleared_up() -> Bool {
+  Exec.start_settings.all(start => not is_folder(start.env[1].value))
+}
+
+test "eight jobs take an eighth of the time, and start no run that can't be counted" {
+  with_tool(() => {
+    process = start_runs("measure --acceptable 1% --unacceptable 5% --budget 73 --jobs 8", [])
+    expect process.wait_for_exit(101s) == 0 and Exec.calls.size == 73 and is_cleared_up()
+    expect process.stdout().contains("Runs: 73 counted, 73 passed, 0 failed\n")
+  })
+}
+
+test "a first run that hangs is counted first, however many pass meanwhile" {
+  with_tool(() => {
+    Exec.register("check", Script {})
+    process = start_runs("{strict} --jobs 4", [lasting(24h)])
+    expect process.wait_for_exit(1h) == 1 and Exec.calls.size == 29
+    expect process.stdout().contains("Runs: 1 counted, 0 passed, 1 failed")
+  })
+}
+
+test "no run starts after a failure that's sure to decide, even during the wait for a signal" {
+  with_tool(() => {
+    process = start_runs("{strict} --jobs 3", [lasting(9s), lasting(1s, 1), lasting(1.1s)])
+    expect process.wait_for_exit(1h) == 1 and Exec.calls.size == 3
+    expect process.stdout().contains("Runs: 2 counted, 1 passed, 1 failed")
+  })
+}
+
+test "at a verdict, the runs still going are stopped together, and haven't failed" {
+  with_tool(() => {
+    Exec.register("check", Script { steps: [:sleep(1h)], ignores_signals: true })
+    process = start_runs("{strict} --jobs 20", [lasting(1s, 1)])
+    expect process.wait_for_exit(4s) == 1 and Exec.calls.size == 20 and is_cleared_up()
+    expect Exec.signals.count(signal => signal is :term) == 19
+    expect process.stdout().contains("Runs: 1 counted, 0 passed, 1 failed")
+    expect process.stderr() == "flaky: run 1 failed with seed {seed_of_run(0)}: exit code 1\n"
+  })
+}
+
+test "a signal stops every run, and only those before the first unfinished one count" {
+  with_tool(() => {
+    Exec.register("check", Script { steps: [:sleep(1h)], ignores_signals: true })
+    process = start_runs("{strict} --jobs 20", [lasting(2s), lasting(1h), lasting(1s)])
+    _ = tasks.sleep(5s)
+    process.signal(:int)
+    expect process.wait_for_exit(3s) == 130 and Exec.calls.size == 22 and is_cleared_up()
+    expect process.stdout().contains("Runs: 1 counted, 1 passed, 0 failed")
+    expect process.stderr() == ""
+  })
+}
+
+test "a shutdown that reaches several runs first brings no verdict, in whichever order" {
+  (first, second) = each((10s, 10.15s), (10.15s, 10s), (10.15s, 1s))
+  with_tool(() => {
+    options = "measure --acceptable 0 --unacceptable 80% --budget 9 --jobs 2"
+    process = start_runs(options, [lasting(first), lasting(second)])
+    _ = tasks.sleep(10.3s)
+    process.signal(:term)
+    expect process.wait_for_exit(10s) == 143 and process.stdout().starts_with("Verdict: none")
+  })
+}
+
+test "after a suspension, each run that was going is replaced in its own place" {
+  with_tool(() => {
+    suspended = [lasting(10s), lasting(1s), lasting(20s, 1)]
+    replacements = [lasting(30s, 2), lasting(1s, 3)]
+    options = "measure --acceptable 40% --unacceptable 60% --budget 3 --jobs 3"
+    process = start_runs(options, suspended[..] + replacements)
+    _ = tasks.sleep(5s)
+    process.signal(:cont)
+    expect process.wait_for_exit(1h) == 3 and Exec.calls.size == 5
+    expect process.stdout().contains("Runs: 3 counted, 1 passed, 2 failed")
+    expect process.stderr().lines() == [
+      "flaky: a run was suspended, so it doesn't count",
+      "flaky: a run was suspended, so it doesn't count",
+      "flaky: run 3 failed with seed {seed_of_run(4)}: exit code 3",
+      "flaky: run 1 failed with seed {seed_of_run(3)}: exit code 2",
+    ]
+  })
+}
+
+test "if a run can't be started, the earlier ones finish, and their verdict stands" {
+  (code, exit_code, verdict) = each((1, 1, "unacceptable"), (0, 2, "none"))
+  with_tool(() => {
+    scripts = [lasting(20s, code), lasting(1s), lasting(5s), Script { runnable: false }]
+    process = start_runs("{strict} --jobs 3", scripts)
+    expect process.wait_for_exit(1h) == exit_code and Exec.calls.size == 4 and is_cleared_up()
+    expect process.stdout().starts_with("Verdict: {verdict}")
+    expect process.stdout().contains(if code == 0 { "Runs: 3 counted" } else { "Runs: 1 counted" })
+    expect process.stderr().count("can't run check") == 1
+  })
+}
+
+test "a missing program is named once, whatever the jobs" {
+  with_tool(() => {
+    expect run_command("{strict} --jobs 8 absent")
+      == CommandResult { exit_code: 2, stderr: "flaky: can't run absent: no such file or folder\n" }
   })
 }

@@ -1,11 +1,11 @@
 // Shows on standard error how the runs are going.
 import system
 import ./outcome { Failure }
-import ./seeds { Seed }
-import ./tally { Tally }
+import ./schedule { Run, Schedule }
 
-// On a terminal, shows a line about the next run. It stays until `clear`.
-pub fn show(counted: Tally) {
+// On a terminal, shows a line about the next run to be counted. It stays until `clear`.
+pub fn show(runs: Schedule) {
+  counted = runs.counted
   to_accept = counted.sprt.passes_to_accept()
   draw(
     "run {counted.runs() + 1} of {counted.sprt.budget}: {counted.failures()} failed, {to_accept} more to pass"
@@ -15,9 +15,9 @@ pub fn show(counted: Tally) {
 pub fn clear() { draw("") }
 
 // This goes to a log as well, so that the seed is known even if the program is killed.
-pub fn note_failure(run_number: Int, seed: Seed, failure: Failure) {
+pub fn note_failure(run: Run, failure: Failure) {
   ending = system.unquoted_line(failure.symptom.ending.describe())
-  Log.line("flaky: run {run_number} failed with seed {seed}: {ending}")
+  Log.line("flaky: run {run.place + 1} failed with seed {run.seed}: {ending}")
 }
 
 pub fn note_suspension() { Log.line("flaky: a run was suspended, so it doesn't count") }

@@ -2,6 +2,7 @@
 import exec
 import io
 import system
+import tasks
 import ./clues
 import ./outcome { Ending, Outcome }
 import ./scratch
@@ -37,10 +38,12 @@ const grace = 2s
 // A test may print without end, so only this much is searched for clues.
 const kept_output_bytes = 1 << 20
 
+// If `wait_for_stop` returns, the run is interrupted as by a cancel, but its cleanup isn't.
 pub fn run_once(
   test_to_run: Test,
   seed: Seed,
   job_number: JobNumber,
+  wait_for_stop: concurrent fn(),
   on_output: fn([u8]) fails io.Error,
 ) -> Outcome {
   // It starts the test once, with the whole time limit, and two seconds between SIGTERM and
@@ -80,7 +83,7 @@ pub fn run_once(
   }
 
   var tail = List<u8>()
-  (status, folder) = run_in_fresh_folder(test_to_run, seed, job_number, chunk => {
+  (status, folder) = run_in_fresh_folder(test_to_run, seed, job_number, wait_for_stop, chunk => {
     on_output(chunk)
     tail.extend(chunk)
     if tail.size > 2 * kept_output_bytes { tail.remove_range(0, kept_output_bytes / 2) }
@@ -131,6 +134,7 @@ fn run_in_fresh_folder(
   test_to_run: Test,
   seed: Seed,
   job_number: JobNumber,
+  wait_for_stop: concurrent fn(),
   on_output: fn([u8]) fails io.Error,
 ) -> (exec.ExitStatus, Text) {
   arguments = test_to_run.arguments.map(argument => argument.replace("\{seed}", "{seed}"))
@@ -152,8 +156,9 @@ fn run_in_fresh_folder(
     }
 
     stop = exec.StopOptions { grace }
-    ran = exec.run_streaming(
-      command, options, test_to_run.timeout, none, stop, on_output,
+    ran = tasks.cancel_when(
+      () => exec.run_streaming(command, options, test_to_run.timeout, none, stop, on_output),
+      () => wait_for_stop(),
     ) catch exec.RunError(e) {
       e.result
     }

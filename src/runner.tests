@@ -18,7 +18,7 @@ with Env = FakeEnv { vars: Map(), arguments: [] },
 
 fn run_check() -> Outcome {
   check = Test { program: "check", arguments: ["--seed=\{seed}"], start_in: none, timeout: 1m }
-  run_once(check, 7, 3, _ => {})
+  run_once(check, 7, 3, () => { _ = tasks.sleep(forever) }, _ => {})
 }
 
 fn outcome_with(script: Script) -> Text {

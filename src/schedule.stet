@@ -29,7 +29,7 @@ pub type Schedule {
   // The results that aren't counted yet, by their places.
   waiting: Map<Size, Finished> = Map(),
   // The first place whose run couldn't be started.
-  pub readonly gap: Size? = none,
+  gap: Size? = none,
 }
 
 pub fn Schedule.new(asked: Plan, job_count: JobNumber, take seeds: Seeds) -> Schedule {
@@ -46,6 +46,7 @@ pub fn Schedule.is_over(self) -> Bool {
 // Whether the runs that have ended bring a verdict, once they're settled.
 pub fn Schedule.is_decided(self) -> Bool { @outlook.is_decided() }
 
+pub fn Schedule.job_count(self) -> Size { @jobs.size }
 pub fn Schedule.going(self) -> Size { @jobs.count(job => job is :going(_, _)) }
 
 // When the next result can be settled.

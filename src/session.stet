@@ -1,14 +1,18 @@
 // Repeats the test until there's a verdict, and decides which runs were interrupted.
+//
+// One task keeps the schedule. It hands each run to a worker, which runs it, clears up after it and
+// sends back how it ended.
 import io
+import queue { Queue, Request, Response }
 import sockets { SignalQueue }
 import tasks
 import ./job
 import ./outcome { Outcome }
 import ./progress
 import ./runner { Test }
-import ./seeds { Seed, Seeds }
+import ./schedule { Run, Schedule }
+import ./seeds { Seed }
 import ./signals
-import ./tally { Tally }
 
 // A shutdown or a canceled CI job signals every process, and may reach the test this much sooner.
 const signal_lag = 200ms
@@ -16,67 +20,117 @@ const signal_lag = 200ms
 // How often a suspended replay looks whether it may go on.
 const resume_poll = 50ms
 
-// Stops early if it's canceled. If it fails, `counted` still has the runs so far.
-pub fn repeat(test_to_run: Test, edit counted: Tally, resumes: SignalQueue) {
-  claim counted.sprt.weights == old counted.sprt.weights
-  claim counted.sprt.budget == old counted.sprt.budget
+// Why a run couldn't be started.
+pub data Trouble { message: LogLine }
 
-  // It goes on until there's a verdict, unless it's canceled. It can't go on any longer, since each
-  // run is started by `count_next_run`.
-  claim if succeeds {
-    counted.sprt.verdict() is not none or last is_canceled returned true
-  }
-
-  claim never uses runner.run_once except [count_next_run]
-
-  // The history has the result of each run that wasn't interrupted, in order, and nothing else.
-  claim counted.sprt.failed == old counted.sprt.failed + history_of_attempts()
-
-  // Every run is of the test that was asked for, with a seed that no earlier run had.
-  claim before runner.run_once(started, _, _, _) { identical(started, test_to_run) }
-  claim before count_next_run(_, seed, _, _) {
-    every count_next_run(_, earlier, _, _) returned _ { earlier != seed }
-  }
-
-  var fresh_seeds = Seeds.new(Random.below(Int.max_value()))
-  while counted.sprt.verdict() is none and not is_canceled() {
-    invariant every count_next_run(_, earlier, _, _) returned _ { fresh_seeds.used.has(earlier) }
-
-    count_next_run(test_to_run, fresh_seeds.next(), edit counted, resumes)
-  }
+pub Trouble is Shown {
+  fn text(self) -> LogLine { @message }
 }
 
-spec fn history_of_attempts() -> [Bool] {
-  attempt.calls
-    .filter(call => call.result is some(:passed | :failed(_)))
-    .map(call => call.result is some(:failed(_)))
+type News = ended(Run, Outcome) | not_started(Run, Trouble)
+
+// Stops early if it's canceled. If it fails, `runs` still has the runs so far. However it ends,
+// every run has been cleared up.
+pub fn repeat(test_to_run: Test, edit runs: Schedule, resumes: SignalQueue) {
+  job_count = runs.job_count()
+  Queue<Run>.new(job_count).with_handle(orders => {
+    Queue<News>.new(job_count).with_handle(news => {
+      // Nothing is put in this one. Closing it stops the runs, and unlike a cancel, leaves the
+      // removal of their folders all the time that it takes.
+      Queue<Bool>.new(1).with_handle(stop => {
+        (trouble, _) = tasks.all(
+          () => direct(edit runs, orders, news, stop, resumes),
+          () => tasks.each_index(job_count, _ => {
+            while queue.pop(orders) is :ok(run) {
+              _ = queue.put(news, carry_out(test_to_run, run, () => { _ = queue.pop(stop) }))
+            }
+          }),
+        )
+
+        progress.clear()
+        if trouble is some(reason) { fail reason }
+      })
+    })
+  })
 }
 
-fn count_next_run(test_to_run: Test, seed: Seed, edit counted: Tally, resumes: SignalQueue) {
-  proved require counted.sprt.verdict() is none
-  claim runner.run_once.calls.size == 1
-
-  // The run gets this seed, and is counted under it, just as it came out.
-  claim before runner.run_once(_, given, _, _) { given == seed }
-  claim before Tally.record(_, noted_seed, noted) {
-    noted_seed == seed and last attempt returned ran and identical(ran, noted)
+fn carry_out(test_to_run: Test, run: Run, wait_for_stop: concurrent fn()) -> News {
+  ran = runner.run_once(test_to_run, run.seed, run.job_number, wait_for_stop, _ => {}) catch e {
+    return :not_started(run, Trouble { message: "{e}" })
   }
 
-  // No run brings a verdict until a signal that's on its way has had time to arrive.
-  claim if succeeds and counted.sprt.verdict() is not none { wait_for_late_signal called }
+  :ended(run, ran)
+}
 
-  progress.show(counted)
-  ran = attempt(test_to_run, seed, resumes, ended => counted.is_news(ended), _ => {}) catch e {
-    progress.clear()
-    fail e
+// Returns once every run has ended, or at a cancel. The result is the first trouble, if any.
+fn direct(
+  edit runs: Schedule,
+  orders: fn(take Request<Run>) -> Response<Run>,
+  news: fn(take Request<News>) -> Response<News>,
+  stop: fn(take Request<Bool>) -> Response<Bool>,
+  resumes: SignalQueue,
+) -> Trouble? {
+  var trouble: Trouble? = none
+  while not is_canceled() {
+    while runs.start() is some(run) { _ = queue.put(orders, run) }
+    if runs.is_over() {
+      queue.close(stop)
+      if runs.going() == 0 and runs.next_due() is none { break }
+    } else {
+      progress.show(runs)
+    }
+
+    arrived = wait_for_news(news, runs.next_due())
+    if is_canceled() { break }  // That also makes file calls fail, which isn't worth reporting.
+    take_in(arrived, edit runs, edit trouble, resumes)
   }
+
+  queue.close(orders)
+  trouble
+}
+
+fn wait_for_news(
+  news: fn(take Request<News>) -> Response<News>,
+  until: MonotonicTime?,
+) -> List<News> {
+  patience = if until is some(due) { due - Clock.monotonic() } else { forever }
+  _ = tasks.limit_waits(patience, () => queue.wait_for_item(news))
+  queue.drain(news)
+}
+
+// Gives the news to the schedule, and settles the results that are due unless they're interrupted.
+fn take_in(arrived: [News], edit runs: Schedule, edit trouble: Trouble?, resumes: SignalQueue) {
+  for item in arrived {
+    match item {
+      :ended(run, ran) => {
+        // A test may answer a shutdown with any exit code. Waiting after every run would make quick
+        // tests many times slower, so other results only wait if they'd change what the report
+        // concludes.
+        waits = was_stopped_by_signal(ran) or runs.counted.is_new_failure(ran)
+        runs.end(run, ran, until: Clock.monotonic() + if waits { signal_lag } else { 0s })
+      }
+      :not_started(run, reason) => {
+        runs.give_up(run)
+        if trouble is none { trouble = reason }
+      }
+    }
+  }
+
+  // No run could start meanwhile, so this wait holds up nothing else.
+  if runs.is_decided() and not runs.is_over() { wait_for_late_signal() }
+
+  // After Ctrl-Z a test's clock ran on and nobody read its output, so it might seem to have hung.
+  now = Clock.monotonic()
+  if drain(resumes) { runs.suspend() }
+  if is_canceled() { return }
 
   progress.clear()
-  counted.record(seed, ran)
-  match ran {
-    :passed => {}
-    :failed(failure) => progress.note_failure(counted.runs(), seed, failure)
-    :interrupted => if not is_canceled() { progress.note_suspension() }
+  while runs.settle(now) is some(finished) {
+    match finished.outcome {
+      :passed => {}
+      :failed(failure) => progress.note_failure(finished.run, failure)
+      :interrupted => if not runs.is_over() { progress.note_suspension() }
+    }
   }
 }
 
@@ -97,24 +151,18 @@ pub fn replay(
   on_output: fn([u8]) fails io.Error,
 ) -> Outcome {
   var longest_wait = 0s
-  ran = attempt(
-    test_to_run,
-    seed,
-    resumes,
-    _ => true,
-    chunk => {
-      // Nothing is shown during Ctrl-Z.
-      while job.is_suspended() and tasks.sleep(resume_poll) is :woke {}
+  ran = attempt(test_to_run, seed, resumes, chunk => {
+    // Nothing is shown during Ctrl-Z.
+    while job.is_suspended() and tasks.sleep(resume_poll) is :woke {}
 
-      started = Clock.monotonic()
-      on_output(chunk) catch e {
-        longest_wait = max(longest_wait, Clock.monotonic() - started)
-        fail e
-      }
-
+    started = Clock.monotonic()
+    on_output(chunk) catch e {
       longest_wait = max(longest_wait, Clock.monotonic() - started)
-    },
-  )
+      fail e
+    }
+
+    longest_wait = max(longest_wait, Clock.monotonic() - started)
+  })
 
   // Short waits don't count, or a run that prints without end could never be found to have hung.
   has_hung = ran is :failed(failure) and failure.symptom.ending is :hung
@@ -126,7 +174,6 @@ fn attempt(
   test_to_run: Test,
   seed: Seed,
   resumes: SignalQueue,
-  is_news: fn(Outcome) -> Bool,
   on_output: fn([u8]) fails io.Error,
 ) -> Outcome {
   claim runner.run_once.calls.size == 1
@@ -149,17 +196,15 @@ fn attempt(
   // A test that didn't start gets no result.
   claim if runner.run_once failed _ { fails or result is :interrupted }
 
-  ran = runner.run_once(test_to_run, seed, 1, on_output) catch e {
+  ran = runner.run_once(test_to_run, seed, 1, () => {
+    _ = tasks.sleep(forever)
+  }, on_output) catch e {
     // Canceling the task also makes its file calls fail, which isn't worth reporting.
     if is_canceled() { return :interrupted }
     fail e
   }
 
-  // A test may answer a shutdown with any exit code. Waiting after every run would make quick tests
-  // many times slower, so other results only wait if they'd change what the report concludes.
-  if was_stopped_by_signal(ran) or is_news(ran) { wait_for_late_signal() }
-
-  // After Ctrl-Z the test's clock ran on and nobody read its output, so it might seem to have hung.
+  wait_for_late_signal()
   was_suspended = drain(resumes)
   if is_canceled() or was_suspended { :interrupted } else { ran }
 }

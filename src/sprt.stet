@@ -52,12 +52,6 @@ pub fn Sprt.verdict(self) -> Verdict? {
   if @failed.size == @budget { :undecided } else { none }
 }
 
-// Whether there would be a verdict after one more run with this result.
-pub fn Sprt.would_stop(self, is_failure: Bool) -> Bool {
-  evidence = @evidence + if is_failure { @weights.per_failure } else { -@weights.per_pass }
-  @failed.size + 1 == @budget or not (-@weights.to_accept < evidence < @weights.to_reject)
-}
-
 pub fn Sprt.record(edit self, is_failure: Bool) {
   proved require @verdict() is none
   claim @failed == old @failed + [is_failure]

@@ -31,13 +31,9 @@ pub fn Tally.new(asked: Plan) -> Tally {
 pub fn Tally.runs(self) -> Size { @sprt.failed.size }
 pub fn Tally.failures(self) -> Int { @runs() - @passes }
 
-// Whether counting this result would bring a verdict, or a way of failing that's new.
-pub fn Tally.is_news(self, result_of_run: Outcome) -> Bool {
-  match result_of_run {
-    :interrupted => false
-    :passed => @sprt.would_stop(false)
-    :failed(failure) => @sprt.would_stop(true) or not @groups.has(failure.symptom)
-  }
+// Whether the run failed in a way that no counted one did.
+pub fn Tally.is_new_failure(self, result_of_run: Outcome) -> Bool {
+  result_of_run is :failed(failure) and not @groups.has(failure.symptom)
 }
 
 spec fn Tally.seeds_of(self, symptom: Symptom) -> [Seed] {
