@@ -87,13 +87,14 @@ table exit_code_of(verdict: Verdict) -> u8 {
 fn measure(options: Measure, resumes: SignalQueue) -> u8 {
   // The runs are judged by the rates, the risks and the budget that the user gave, and the report
   // names those same ones.
-  claim before report.write(asked, counted) {
+  claim before report.write(asked, runs) {
     asked.acceptable == options.acceptable
       and asked.unacceptable == options.unacceptable
       and asked.alpha == options.alpha
       and asked.beta == options.beta
       and asked.budget == options.budget
-      and counted.sprt.follows(asked)
+      and runs.counted.sprt.follows(asked)
+      and runs.job_count() == options.jobs
   }
 
   // There's one series of runs, with the user's arguments and time limit, and no run outside it.
@@ -108,8 +109,8 @@ fn measure(options: Measure, resumes: SignalQueue) -> u8 {
   claim after session.repeat returned _ { report.write called }
 
   // The exit code has the verdict that was reported, or else says that there was trouble.
-  claim result == 2 or any report.write(_, counted) returned _ {
-    match counted.sprt.verdict() {
+  claim result == 2 or any report.write(_, runs) returned _ {
+    match runs.counted.sprt.verdict() {
       some(:acceptable) => result == 0
       some(:unacceptable) => result == 1
       some(:undecided) => result == 3
@@ -135,21 +136,19 @@ fn measure(options: Measure, resumes: SignalQueue) -> u8 {
   var runs = Schedule.new(asked, options.jobs, Seeds.new(Random.below(Int.max_value())))
   session.repeat(test_to_run, edit runs, resumes) catch e {
     Log.line("flaky: {e}")
-    if runs.counted.runs() == 0 { return trouble_code }
+    if runs.counted.runs() == 0 and runs.uncounted_failures().is_empty() { return trouble_code }
   }
 
-  counted = runs.counted
-
   // The advice repeats the user's arguments, which needn't be UTF-8.
-  advice = system.raw_name_bytes(report.advice(test_to_run, counted))
-  text = concat([report.write(asked, counted), advice])
+  advice = system.raw_name_bytes(report.advice(test_to_run, runs))
+  text = concat([report.write(asked, runs), advice])
 
   // The runs so far are reported after a signal too.
   tasks.uncanceled(forever, () => io.write_stdout(text)) catch e {
     return io.report(trouble_code, "flaky: the report was lost: {e}")
   }
 
-  if counted.sprt.verdict() is some(verdict) { exit_code_of(verdict) } else { trouble_code }
+  if runs.counted.sprt.verdict() is some(verdict) { exit_code_of(verdict) } else { trouble_code }
 }
 
 fn replay(options: Replay, resumes: SignalQueue) -> u8 {

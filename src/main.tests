@@ -716,3 +716,87 @@ test "a missing program is named once, whatever the jobs" {
       == CommandResult { exit_code: 2, stderr: "flaky: can't run absent: no such file or folder\n" }
   })
 }
+
+test "the report names the jobs, and lists the later failures in starting order" {
+  with_tool(() => {
+    later = [lasting(3s, 5), lasting(1h, 7), lasting(1s, 6)]
+    process = start_runs("{strict} --jobs 5", [lasting(20s), lasting(9s, 4)][..] + later)
+    _ = tasks.sleep(1.5s)
+    expect process.stderr() == "flaky: run 5 failed with seed {seed_of_run(4)}: exit code 6\n"
+    expect process.wait_for_exit(1m) == 1 and process.stderr().lines().size == 3
+    expect process.stdout() == """
+      Verdict: unacceptable
+        A test that fails 0% or less of its runs gets this verdict at most 5% of the time.
+      Runs: 2 counted, 1 passed, 1 failed (50%)
+        Measured with --jobs 5.
+        Runs that share a port, a file or a busy machine can fail each other.
+      Streaks: can't tell, with so few results
+
+      Failure 1: exit code 4, in 1 run
+        It printed nothing.
+        Seeds: {seed_of_run(1)}
+
+      Failed after the last counted run, so not counted:
+        Seed {seed_of_run(2)}: exit code 5
+        Seed {seed_of_run(4)}: exit code 6
+
+      To try a seed again:
+        flaky replay --seed {seed_of_run(1)} --timeout=60s -- check
+
+      """
+  })
+}
+
+test "if only later runs failed, the first of those is the one to try again" {
+  with_tool(() => {
+    process = start_runs("{strict} --jobs 3", [lasting(1h), lasting(2s, 5), lasting(1s, 6)])
+    _ = tasks.sleep(5s)
+    process.signal(:int)
+    expect process.wait_for_exit(3s) == 130
+    expect process.stdout().ends_with("""
+      Runs: 0 counted, 0 passed, 0 failed
+        Measured with --jobs 3.
+      Streaks: can't tell, with no failures
+
+      Failed after the last counted run, so not counted:
+        Seed {seed_of_run(1)}: exit code 5
+        Seed {seed_of_run(2)}: exit code 6
+
+      To try a seed again:
+        flaky replay --seed {seed_of_run(1)} --timeout=60s -- check
+
+      """)
+  })
+}
+
+test "a run that fails just before or after the deciding one is listed too" {
+  time = each(9.9s, 10s, 10.1s)
+  with_tool(() => {
+    process = start_runs("{strict} --jobs 2", [lasting(10s, 1), lasting(time, 2)])
+    expect process.wait_for_exit(1m) == 1 and process.stderr().lines().size == 2
+    expect process.stdout().contains("so not counted:\n  Seed {seed_of_run(1)}: exit code 2\n")
+  })
+}
+
+test "a later run that only answered a shutdown isn't listed" {
+  with_tool(() => {
+    process = start_runs("{strict} --jobs 2", [lasting(1h), lasting(10s, 1)])
+    _ = tasks.sleep(10.1s)
+    process.signal(:term)
+    expect process.wait_for_exit(10s) == 143
+    expect not process.stdout().contains("Seed") and process.stderr() == ""
+  })
+}
+
+test "with several jobs, the status line says how many runs are going" {
+  with_tool(() => {
+    options = "--acceptable 1% --unacceptable 5% --budget 5 --jobs 3"
+    process = start_command("measure {options} check", has_terminal: true)
+    _ = tasks.sleep(5s)
+    expect process.terminal_output().ends_with("run 1 of 5: 0 failed, 73 more to pass, 3 going")
+    _ = tasks.sleep(10s)
+    expect process.terminal_output().ends_with("run 4 of 5: 0 failed, 70 more to pass, 2 going")
+    expect process.wait_for_exit(1m) == 3
+    expect process.terminal_output().contains("\r\u{1b}[KVerdict: undecided")
+  })
+}

@@ -7,8 +7,9 @@ import ./schedule { Run, Schedule }
 pub fn show(runs: Schedule) {
   counted = runs.counted
   to_accept = counted.sprt.passes_to_accept()
+  going = if runs.job_count() == 1 { "" } else { ", {runs.going()} going" }
   draw(
-    "run {counted.runs() + 1} of {counted.sprt.budget}: {counted.failures()} failed, {to_accept} more to pass"
+    "run {counted.runs() + 1} of {counted.sprt.budget}: {counted.failures()} failed, {to_accept} more to pass{going}"
   )
 }
 

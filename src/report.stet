@@ -2,13 +2,16 @@
 import shlex
 import ./plan { Plan }
 import ./runner { Test }
+import ./schedule { Schedule }
 import ./streaks
 import ./tally { Group, Tally }
 
 const seeds_per_line = 8
 
-pub fn write(asked: Plan, counted: Tally) -> Text {
-  var lines = verdict_lines(asked, counted) + [runs_line(counted)] + streak_lines(counted)
+pub fn write(asked: Plan, runs: Schedule) -> Text {
+  counted = runs.counted
+  var lines =
+    verdict_lines(asked, counted) + [runs_line(counted)] + job_lines(runs) + streak_lines(counted)
 
   // The commonest failure comes first.
   for index, entry in counted.groups.entry_list().sorted_by(entry => -entry.value.seeds.size) {
@@ -17,19 +20,35 @@ pub fn write(asked: Plan, counted: Tally) -> Text {
     lines.append(group_lines(entry.value))
   }
 
+  uncounted = runs.uncounted_failures()
+  if not uncounted.is_empty() {
+    lines.append(["", "Failed after the last counted run, so not counted:"])
+    for (seed, ending) in uncounted { lines.push("  Seed {seed}: {ending.describe()}") }
+  }
+
   lines.join("\n") + "\n"
 }
 
 // Says what to do about the failures, if there were any.
-pub fn advice(test_to_run: Test, counted: Tally) -> Text {
-  commonest = counted.groups.values().max_by(group => group.seeds.size) else return ""
-  var text = "\nTo try a seed again:\n  {replay_command(test_to_run, commonest.seeds[0])}\n"
+pub fn advice(test_to_run: Test, runs: Schedule) -> Text {
+  counted = runs.counted
+  seed = seed_to_try(runs) else return ""
+  var text = "\nTo try a seed again:\n  {replay_command(test_to_run, seed)}\n"
   always_fails = counted.passes == 0 and counted.sprt.verdict() is some(:unacceptable)
   if always_fails and test_to_run.start_in is none {
     text.add("\nEach run started in an empty folder. If the test needs this one, add `--in .`\n")
   }
 
   text
+}
+
+fn seed_to_try(runs: Schedule) -> Int? {
+  if runs.counted.groups.values().max_by(group => group.seeds.size) is some(commonest) {
+    return commonest.seeds[0]
+  }
+
+  (seed, _) = try runs.uncounted_failures().first()
+  seed
 }
 
 fn replay_command(test_to_run: Test, seed: Int) -> Text {
@@ -62,6 +81,16 @@ fn runs_line(counted: Tally) -> Text {
   line = "Runs: {counted.runs()} counted, {counted.passes} passed, {counted.failures()} failed"
   if counted.failures() == 0 { return line }
   "{line} ({percentage(F64(counted.failures()) / F64(counted.runs()))})"
+}
+
+fn job_lines(runs: Schedule) -> List<Text> {
+  if runs.job_count() == 1 { return [] }
+  var lines: List<Text> = ["  Measured with --jobs {runs.job_count()}."]
+  if runs.counted.failures() > 0 {
+    lines.push("  Runs that share a port, a file or a busy machine can fail each other.")
+  }
+
+  lines
 }
 
 // Keeps three digits, so that a rare failure doesn't show as 0%.

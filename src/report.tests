@@ -1,8 +1,10 @@
 import ./clues
 import ./outcome { Outcome }
 import ./rate { percent }
+import ./seeds { Seeds }
 
-// Each letter is a run: a dot passes, H hangs and F exits with 1. The seeds count from 1.
+// Each letter is a run: a dot passes, H hangs and F exits with 1. The seeds are shown as 1, 2 and
+// so on.
 fn report_of(acceptable: Int, unacceptable: Int, results: Str) -> Text {
   asked = Plan {
     acceptable: percent(acceptable),
@@ -12,19 +14,23 @@ fn report_of(acceptable: Int, unacceptable: Int, results: Str) -> Text {
     budget: 30,
   }
 
-  var counted = Tally.new(asked)
+  var runs = Schedule.new(asked, 1, Seeds.new(1)), seeds = List<Text>()
   for index, letter in results.bytes {
-    if counted.sprt.verdict() is not none { panic("the results go past the verdict") }
+    run = runs.start() else panic("the results go past the verdict")
     result: Outcome = match letter {
       'H' => :failed(clues.diagnose(:hung, "", "/scratch"))
       'F' => :failed(clues.diagnose(:exited(1), "error: run {index + 1} lost\nbye", "/scratch"))
       else => :passed
     }
 
-    counted.record(index + 1, result)
+    runs.end(run, result, until: MonotonicTime.distant_past())
+    _ = runs.settle(MonotonicTime.distant_past())
+    seeds.push("{run.seed}")
   }
 
-  write(asked, counted)
+  var text = write(asked, runs)
+  for index, seed in seeds { text = text.replace(seed, "{index + 1}") }
+  text
 }
 
 test "an acceptable test" {

@@ -1,5 +1,5 @@
 // Says which run starts next and on which job, and counts the results in the order of the starts.
-import ./outcome { Outcome }
+import ./outcome { Ending, Outcome }
 import ./outlook { Outlook }
 import ./plan { Plan }
 import ./runner { JobNumber }
@@ -131,8 +131,9 @@ pub fn Schedule.settle(edit self, now: MonotonicTime) -> Finished? {
 }
 
 // The runs that failed after the last counted one, in starting order.
-pub fn Schedule.uncounted_failures(self) -> List<Finished> {
-  @waiting.values()
-    .filter(finished => finished.outcome is :failed(_))
-    .sorted_by(finished => finished.run.place)
+pub fn Schedule.uncounted_failures(self) -> List<(Seed, Ending)> {
+  @waiting.values().sorted_by(finished => finished.run.place).filter_map(finished => {
+    :failed(failure) = finished.outcome else return none
+    (finished.run.seed, failure.symptom.ending)
+  })
 }

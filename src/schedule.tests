@@ -81,7 +81,7 @@ test "after a run that can't be started, only an earlier one is replaced or coun
   expect places_of(replacements) == [0]
   schedule.finish(replacements[0], :passed)
   expect schedule.is_over() and schedule.counted.runs() == 1
-  expect schedule.uncounted_failures().map(finished => finished.run) == [runs[2]]
+  expect schedule.uncounted_failures() == [(runs[2].seed, Ending.exited(1))]
 }
 
 type Code = Int where 0 <= it <= 2
