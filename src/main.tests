@@ -800,3 +800,12 @@ test "with several jobs, the status line says how many runs are going" {
     expect process.terminal_output().contains("\r\u{1b}[KVerdict: undecided")
   })
 }
+
+test "a later run that has hung is listed, even if it's still being ended at the verdict" {
+  with_tool(() => {
+    stubborn = Script { steps: [:sleep(1h)], ignores_signals: true }
+    process = start_runs("{strict} --jobs 2", [stubborn, lasting(1s), stubborn])
+    expect process.wait_for_exit(64s) == 1
+    expect process.stdout().contains("so not counted:\n  Seed {seed_of_run(2)}: hung\n")
+  })
+}

@@ -156,9 +156,15 @@ fn run_in_fresh_folder(
     }
 
     stop = exec.StopOptions { grace }
+    started = Clock.monotonic()
     ran = tasks.cancel_when(
       () => exec.run_streaming(command, options, test_to_run.timeout, none, stop, on_output),
-      () => wait_for_stop(),
+      () => {
+        wait_for_stop()
+
+        // A run that has hung is being ended already, and a cancel would hide that it failed.
+        if Clock.monotonic() - started >= test_to_run.timeout { _ = tasks.sleep(forever) }
+      },
     ) catch exec.RunError(e) {
       e.result
     }
