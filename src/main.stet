@@ -131,6 +131,7 @@ fn measure(options: Measure, resumes: SignalQueue) -> u8 {
     arguments: options.arguments.texts(),
     start_in: options.start_in?.path(),
     timeout: options.timeout,
+    runs_alone: options.jobs == 1,
   }
 
   var runs = Schedule.new(asked, options.jobs, Seeds.new(Random.below(Int.max_value())))

@@ -256,9 +256,9 @@ fn is_folder(path: Str) -> Bool {
   scenarios.main_host().edit_disk(disk => disk.is_folder(path))
 }
 
-// Puts a file in the latest run's folder, and returns the folder.
-fn use_folder() -> Text {
-  folder = copy Exec.start_settings[Exec.calls.size - 1].env[1].value
+// Puts a file in a run's folder, by default the latest's, and returns the folder.
+fn use_folder(run: Int? = none) -> Text {
+  folder = copy Exec.start_settings[run else Exec.calls.size - 1].env[1].value
   scenarios.write_file("{folder}/deep/file", "")
   expect is_folder(folder)
   folder
@@ -807,5 +807,32 @@ test "a later run that has hung is listed, even if it's still being ended at the
     process = start_runs("{strict} --jobs 2", [stubborn, lasting(1s), stubborn])
     expect process.wait_for_exit(64s) == 1
     expect process.stdout().contains("so not counted:\n  Seed {seed_of_run(2)}: hung\n")
+  })
+}
+
+test "a slow removal holds up its own job, and no other run" {
+  with_tool(() => {
+    Exec.register("check", Script { steps: [:sleep(3s), :stdout("working"), :sleep(3s)] })
+    process = start_runs("{strict} --jobs 2", [lasting(2s)])
+    _ = tasks.sleep(1s)
+    folder = use_folder(0)
+    scenarios.set_disk_fault(:stalled("{folder}/deep"))
+    _ = tasks.sleep(100s)
+    expect Exec.calls.size == 18
+    expect Exec.start_settings[1..].all(start => start.env[3].value == "2")
+
+    scenarios.set_disk_fault(:ok)
+    expect process.wait_for_exit(1h) == 0 and is_cleared_up()
+  })
+}
+
+test "after a verdict, a stopped run's folder gets all the time that it takes" {
+  with_tool(() => {
+    process = start_runs("{strict} --jobs 2", [lasting(2s, 1), lasting(1h)])
+    _ = tasks.sleep(1s)
+    scenarios.set_disk_fault(:stalled("{use_folder(1)}/deep"))
+    _ = tasks.sleep(5m)
+    scenarios.set_disk_fault(:ok)
+    expect process.wait_for_exit(1s) == 1 and is_cleared_up()
   })
 }

@@ -8,8 +8,13 @@ import ./outcome { Ending, Outcome }
 import ./scratch
 import ./seeds { Seed }
 
-// With no `start_in`, a run starts in its fresh folder.
-pub data Test { program: Setting, arguments: List<Text>, start_in: Path?, timeout: Duration }
+pub data Test {
+  program: Setting,
+  arguments: List<Text>,
+  start_in: Path?,  // With none, a run starts in its fresh folder.
+  timeout: Duration,
+  runs_alone: Bool = true,
+}
 
 pub const default_timeout = 5m
 
@@ -140,7 +145,8 @@ fn run_in_fresh_folder(
   arguments = test_to_run.arguments.map(argument => argument.replace("\{seed}", "{seed}"))
   command = exec.any_program(locate(test_to_run.program), arguments)
 
-  scratch.with_folder(fresh => {
+  // A removal that blocked would leave other runs' output unread, while their time ran out.
+  scratch.with_folder(may_block: test_to_run.runs_alone, fresh => {
     folder = io.real_path(fresh)
     options = exec.Start {
       error: :same_as_output,

@@ -1,4 +1,5 @@
 // The fresh folder of one run.
+import cores
 import file_details
 import io
 import tasks
@@ -8,30 +9,36 @@ const time_after_cancel = 20s
 
 const owner_rights = 0o700
 
-// Calls `f` with an empty private folder, and then removes it, even after a cancel.
-pub fn with_folder<T: Owned, E>(f: fn(Path) -> T fails E | io.Error) -> T {
+// Calls `f` with an empty private folder, and then removes it, even after a cancel. Unless
+// `may_block`, other tasks go on during the removal, which makes a quick run about an eighth
+// slower.
+pub fn with_folder<T: Owned, E>(may_block: Bool = true, f: fn(Path) -> T fails E | io.Error) -> T {
   io.with_temp_folder(folder => {
     result = f(folder) catch e {
-      remove(folder)
+      remove(folder, may_block)
       fail e
     }
 
-    remove(folder)
+    remove(folder, may_block)
     result
   })
 }
 
 // `with_temp_folder` would give up 5 s after a cancel, which isn't enough for a large folder.
-fn remove(path: Path) {
-  try_to_remove(path)
+fn remove(path: Path, may_block: Bool) {
+  try_to_remove(path, may_block)
   if tasks.is_canceled() {
-    tasks.uncanceled(time_after_cancel, () => try_to_remove(path))
+    tasks.uncanceled(time_after_cancel, () => try_to_remove(path, may_block))
   }
 }
 
 // If this fails, so does `with_temp_folder`'s own removal, which says what was left.
-fn try_to_remove(path: Path) {
-  remove_even_if_locked(path) catch _ {}
+fn try_to_remove(path: Path, may_block: Bool) {
+  if may_block {
+    remove_even_if_locked(path) catch _ {}
+  } else {
+    cores.without_blocking(() => remove_even_if_locked(path)) catch _ {}
+  }
 }
 
 fn remove_even_if_locked(path: Path) {
