@@ -1,4 +1,5 @@
 // Runs the test once, in a fresh folder, and leaves none of its files or processes behind.
+import cores
 import exec
 import io
 import system
@@ -131,7 +132,10 @@ fn outcome_of(status: exec.ExitStatus, output: [u8], folder: Str) -> Outcome {
     :too_large => panic("the output has no limit")
   }
 
-  :failed(clues.diagnose(ending, output, folder))
+  // A long output takes a tenth of a second, and other runs mustn't time out behind many of those.
+  failure =
+    tasks.uncanceled(forever, () => cores.compute(() => clues.diagnose(ending, output, folder)))
+  :failed(failure else panic("nothing cuts it short"))
 }
 
 // Returns how the run ended, and the name that its folder had.
