@@ -7,6 +7,10 @@ import tasks
 // After a cancel, the removal gets this long. That leaves time to report before main gives up.
 const time_after_cancel = 20s
 
+// How often and how many times a removal is tried while too many files are open.
+const descriptor_poll = 100ms
+const descriptor_tries = 200
+
 const owner_rights = 0o700
 
 // Calls `f` with an empty private folder, and then removes it, even after a cancel. Unless
@@ -36,8 +40,18 @@ fn remove(path: Path, may_block: Bool) {
 fn try_to_remove(path: Path, may_block: Bool) {
   if may_block {
     remove_even_if_locked(path) catch _ {}
-  } else {
-    cores.without_blocking(() => remove_even_if_locked(path)) catch _ {}
+    return
+  }
+
+  // Other runs may have every descriptor for now. Once one can't start, no more take any.
+  for _ in 0..descriptor_tries {
+    cores.without_blocking(() => remove_even_if_locked(path)) catch e {
+      if e is io.Error { reason: :too_many, .. } and tasks.sleep(descriptor_poll) is :woke {
+        continue
+      }
+    }
+
+    return
   }
 }
 
