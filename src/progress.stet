@@ -1,10 +1,25 @@
 // Shows on standard error how the runs are going.
 import system
 import ./outcome { Failure }
-import ./schedule { Run, Schedule }
+import ./schedule { Finished, Run, Schedule }
+
+// Notes the runs that have just been settled, and renews the status line.
+pub fn update(runs: Schedule, settled: [Finished]) {
+  clear()
+  for finished in settled {
+    match finished.outcome {
+      :passed => {}
+      :failed(failure) => note_failure(finished.run, failure)
+      // One that was stopped at the end needs no note.
+      :interrupted => if not runs.is_over() { note_suspension() }
+    }
+  }
+
+  if not runs.is_over() { show(runs) }
+}
 
 // On a terminal, shows a line about the next run to be counted. It stays until `clear`.
-pub fn show(runs: Schedule) {
+fn show(runs: Schedule) {
   counted = runs.counted
   to_accept = counted.sprt.passes_to_accept()
   going = if runs.job_count() == 1 { "" } else { ", {runs.going()} going" }
@@ -16,12 +31,12 @@ pub fn show(runs: Schedule) {
 pub fn clear() { draw("") }
 
 // This goes to a log as well, so that the seed is known even if the program is killed.
-pub fn note_failure(run: Run, failure: Failure) {
+fn note_failure(run: Run, failure: Failure) {
   ending = system.unquoted_line(failure.symptom.ending.describe())
   Log.line("flaky: run {run.place + 1} failed with seed {run.seed}: {ending}")
 }
 
-pub fn note_suspension() { Log.line("flaky: a run was suspended, so it doesn't count") }
+fn note_suspension() { Log.line("flaky: a run was suspended, so it doesn't count") }
 
 pub fn note_stopping() {
   if Terminal.is_terminal(:error) { _ = Stderr.write("flaky: stopping...\n") }

@@ -10,7 +10,7 @@ import ./job
 import ./outcome { Outcome }
 import ./progress
 import ./runner { Test }
-import ./schedule { Run, Schedule }
+import ./schedule { Finished, Run, Schedule }
 import ./seeds { Seed }
 import ./signals
 
@@ -39,7 +39,7 @@ pub fn repeat(test_to_run: Test, edit runs: Schedule, resumes: SignalQueue) {
       // removal of their folders all the time that it takes.
       Queue<Bool>.new(1).with_handle(stop => {
         (trouble, _) = tasks.all(
-          () => direct(edit runs, orders, news, stop, resumes),
+          () => direct(test_to_run, edit runs, orders, news, stop, resumes),
           () => tasks.each_index(job_count, _ => {
             while queue.pop(orders) is :ok(run) {
               _ = queue.put(news, carry_out(test_to_run, run, () => { _ = queue.pop(stop) }))
@@ -64,30 +64,43 @@ fn carry_out(test_to_run: Test, run: Run, wait_for_stop: concurrent fn()) -> New
 
 // Returns once every run has ended, or at a cancel. The result is the first trouble, if any.
 fn direct(
+  test_to_run: Test,
   edit runs: Schedule,
   orders: fn(take Request<Run>) -> Response<Run>,
   news: fn(take Request<News>) -> Response<News>,
   stop: fn(take Request<Bool>) -> Response<Bool>,
   resumes: SignalQueue,
 ) -> Trouble? {
-  var trouble: Trouble? = none
-  while not is_canceled() {
-    while runs.start() is some(run) { _ = queue.put(orders, run) }
+  var trouble: Trouble? = none, settled = List<Finished>()
+  loop {
+    while runs.start() is some(run) {
+      if not queue.try_put(orders, run) { panic("the queue has room for every job") }
+    }
+
+    // A standard error that's full blocks every task, so nobody reads the runs' output, just as in
+    // a suspension. A run that goes alone hasn't begun yet.
+    started = Clock.monotonic()
+    progress.update(runs, settled)
+    if not test_to_run.runs_alone and is_long_wait(Clock.monotonic() - started, test_to_run) {
+      runs.suspend()
+    }
+
     if runs.is_over() {
       queue.close(stop)
       if runs.going() == 0 and runs.next_due() is none { break }
-    } else {
-      progress.show(runs)
     }
 
     arrived = wait_for_news(news, runs.next_due())
     if is_canceled() { break }  // That also makes file calls fail, which isn't worth reporting.
-    take_in(arrived, edit runs, edit trouble, resumes)
+    settled = take_in(arrived, edit runs, edit trouble, resumes) else break
   }
 
   queue.close(orders)
   trouble
 }
+
+// Short waits don't count, or a run that prints without end could never be found to have hung.
+fn is_long_wait(wait: Duration, test_to_run: Test) -> Bool { wait >= test_to_run.timeout / 10 }
 
 fn wait_for_news(
   news: fn(take Request<News>) -> Response<News>,
@@ -98,8 +111,14 @@ fn wait_for_news(
   queue.drain(news)
 }
 
-// Gives the news to the schedule, and settles the results that are due unless they're interrupted.
-fn take_in(arrived: [News], edit runs: Schedule, edit trouble: Trouble?, resumes: SignalQueue) {
+// Gives the news to the schedule, and settles and returns the results that are due. Returns none at
+// a cancel.
+fn take_in(
+  arrived: [News],
+  edit runs: Schedule,
+  edit trouble: Trouble?,
+  resumes: SignalQueue,
+) -> List<Finished>? {
   for item in arrived {
     match item {
       :ended(run, ran) => {
@@ -122,16 +141,11 @@ fn take_in(arrived: [News], edit runs: Schedule, edit trouble: Trouble?, resumes
   // After Ctrl-Z a test's clock ran on and nobody read its output, so it might seem to have hung.
   now = Clock.monotonic()
   if drain(resumes) { runs.suspend() }
-  if is_canceled() { return }
+  if is_canceled() { return none }
 
-  progress.clear()
-  while runs.settle(now) is some(finished) {
-    match finished.outcome {
-      :passed => {}
-      :failed(failure) => progress.note_failure(finished.run, failure)
-      :interrupted => if not runs.is_over() { progress.note_suspension() }
-    }
-  }
+  var settled = List<Finished>()
+  while runs.settle(now) is some(finished) { settled.push(finished) }
+  settled
 }
 
 // The run ran out of time, but may only have been waiting for a pager.
@@ -164,9 +178,8 @@ pub fn replay(
     longest_wait = max(longest_wait, Clock.monotonic() - started)
   })
 
-  // Short waits don't count, or a run that prints without end could never be found to have hung.
   has_hung = ran is :failed(failure) and failure.symptom.ending is :hung
-  if has_hung and longest_wait >= test_to_run.timeout / 10 { fail HeldUp {} }
+  if has_hung and is_long_wait(longest_wait, test_to_run) { fail HeldUp {} }
   ran
 }
 
