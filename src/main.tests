@@ -657,12 +657,14 @@ test "at a verdict, the runs still going are stopped together, and haven't faile
 }
 
 test "a signal stops every run, and only those before the first unfinished one count" {
+  signal: unix.SignalKind = each(:int, :term, :hup, :quit, :usr1, :alrm, :xcpu, :rt3)
   with_tool(() => {
     Exec.register("check", Script { steps: [:sleep(1h)], ignores_signals: true })
     process = start_runs("{strict} --jobs 20", [lasting(2s), lasting(1h), lasting(1s)])
     _ = tasks.sleep(5s)
-    process.signal(:int)
-    expect process.wait_for_exit(3s) == 130 and Exec.calls.size == 22 and is_cleared_up()
+    process.signal(signal)
+    expect process.wait_for_exit(3s) == Int(signal.exit_code())
+    expect Exec.calls.size == 22 and is_cleared_up()
     expect process.stdout().contains("Runs: 1 counted, 1 passed, 0 failed")
     expect process.stderr() == ""
   })

@@ -59,7 +59,8 @@ class Measurement:
         assert not list(self.scratch.iterdir())
 
 
-for number in signal.SIGINT, signal.SIGTERM, signal.SIGHUP:
+for name in "INT", "TERM", "HUP", "USR1", "ALRM", "PROF", "RTMIN":
+    number = signal.Signals["SIG" + name]
     measurement = Measurement(number.name)
     measurement.process.send_signal(number)
     measurement.expect_end(-number, runs=1)
@@ -107,3 +108,24 @@ measurement = Measurement("killed")
 measurement.process.kill()
 measurement.process.wait()
 wait_until(lambda: not measurement.has_processes())
+
+# With the most jobs, every run is stopped and cleared up in the time that one takes.
+scratch, pids = Path("many").resolve(), Path("many-pids").resolve()
+scratch.mkdir()
+pids.touch()
+options = "measure --acceptable 0 --unacceptable 0.1% --budget 999 --jobs 256"
+test = f"trap '' TERM; mkdir a; setsid sleep 60 & echo $$ $! >> '{pids}'; wait"
+process = subprocess.Popen(
+    [os.environ["PROGRAM"], *options.split(), "sh", "-c", test],
+    env={**os.environ, "TMPDIR": str(scratch)},
+    stdout=subprocess.PIPE,
+    text=True,
+    preexec_fn=restore_signals,
+)
+wait_until(lambda: len(pids.read_text().split()) == 2 * 256)
+process.send_signal(signal.SIGINT)
+report, _ = process.communicate(timeout=20)
+assert process.returncode == -signal.SIGINT and "Runs: 0 counted" in report, report
+assert "Seed" not in report, report
+assert not any(Path("/proc", pid).exists() for pid in pids.read_text().split())
+assert not list(scratch.iterdir())

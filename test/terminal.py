@@ -173,6 +173,20 @@ for code in 0, 1:
         shell.expect_exit_code(3)
         assert shell.runs_started() == 4
 
+# With several jobs, nothing starts or is shown during Ctrl-Z, and each run that was going is replaced.
+with new_shell("suspended-jobs") as shell:
+    waits = 'echo >> "$HERE/runs"; until [ -s "$HERE/code" ]; do sleep 0.02; done'
+    (shell.here / "runs").touch()
+    shell.press(f"{MEASURE} --jobs 2 sh -c '{waits}'\n")
+    shell.wait_until(lambda: shell.runs_started() == 2 and "2 going" in shell.screen)
+    expect_text(shell.enter("\x1a"), "Stopped")
+    (shell.here / "code").write_text("0")
+    shell.expect_silence()
+    assert shell.runs_started() == 2
+    report = shell.enter("fg\n")
+    expect_text(report, "Runs: 3 counted, 3 passed, 0 failed")
+    assert report.count("a run was suspended") == 2 and shell.runs_started() == 5, report
+
 # A replay that's suspended gets no result, and its output waits.
 with new_shell("suspended-replay") as shell:
     shell.start(REPLAY, held_run=1)
