@@ -592,8 +592,9 @@ test "so do runs of every kind that end at the upper boundary, with a group of m
 }
 
 test "trouble with the machine is never taken for a failure of the test" {
+  options = "--acceptable 0 --unacceptable 80% --budget 9 --jobs {each(1, 2)}"
   with_tool(() => {
-    ran = simulate(() => run_command("measure --acceptable 0 --unacceptable 80% --budget 9 check"))
+    ran = simulate(() => run_command("measure {options} check"))
 
     // Some faults kill the test itself, or make it exit with 1, and then it really has failed.
     has_failed = Exec.wait.calls.any(call => call.result is some(:exited(1) | :killed(_)))
@@ -836,5 +837,61 @@ test "after a verdict, a stopped run's folder gets all the time that it takes" {
     _ = tasks.sleep(5m)
     scenarios.set_disk_fault(:ok)
     expect process.wait_for_exit(1s) == 1 and is_cleared_up()
+  })
+}
+
+type Seconds = Int where 1 <= it <= 25
+data TimedRun { seconds: Seconds, exits_badly: Bool }
+type TimedRuns = List<TimedRun> where it.size <= 16
+type FewJobs = Int where 1 <= it <= 6
+
+fn TimedRun.is_failure(self) -> Bool { @exits_badly or @seconds > 20 }
+
+// A lead of three decides. A run of over 20 seconds hangs, and those after the list pass.
+test "with any jobs, a measurement counts the runs that a plain model does" (
+  runs: TimedRuns,
+  jobs: FewJobs,
+  budget: SmallBudget,
+) {
+  with_tool(() => {
+    rates = "--acceptable 30% --unacceptable 70% --alpha 10% --beta 10%"
+    process = start_runs(
+      "measure {rates} --budget {budget} --jobs {jobs} --timeout 20.5s",
+      runs.map(
+        run => lasting(Duration.from_seconds(run.seconds), if run.exits_badly { 1 } else { 0 })
+      ),
+    )
+
+    // A run is going for as long as it has its folder.
+    while process.wait_for_exit(500ms) is none {
+      going = Exec.start_settings.filter(start => is_folder(start.env[1].value))
+      numbers = going.map(start => start.env[3].value.to_int() else panic("it's a number"))
+      expect Set.of(numbers).size == going.size and numbers.all(number => 1 <= number <= jobs)
+    }
+
+    var count = 0, failed_seeds = List<Text>()
+    while (2 * failed_seeds.size - count).abs() < 3 and count < budget {
+      if runs.get(count) is some(run) and run.is_failure() { failed_seeds.push(seed_of_run(count)) }
+      count += 1
+    }
+
+    failures = failed_seeds.size
+    code = match 2 * failures - count {
+      -3 => 0
+      3 => 1
+      else => 3
+    }
+
+    printed = process.stdout()
+    expect process.exit_code() == code and Exec.calls.size <= budget and is_cleared_up()
+    expect printed.contains("Runs: {count} counted, {count - failures} passed, {failures} failed")
+    expect groups_in(printed).values().flat_map(seeds => seeds).sorted() == failed_seeds.sorted()
+
+    // Every failure that was noted is in the report, and none that the runs didn't have.
+    for index in count..Exec.calls.size {
+      is_listed = printed.contains("  Seed {seed_of_run(index)}: ")
+      expect is_listed == process.stderr().contains("seed {seed_of_run(index)}: ")
+      if is_listed { expect runs[index].is_failure() }
+    }
   })
 }
