@@ -3,6 +3,7 @@
 // It isn't enough to ask what happens if those all pass, and if they all fail. Each may bring a
 // verdict, while a mix stays between the boundaries.
 import ./plan { Budget, Weights }
+import ./sprt { Sprt, evidence_of }
 
 // Every number of failures from `fewest` to `most`.
 data Span { fewest: Int, most: Int } where fewest <= most
@@ -67,6 +68,8 @@ pub fn Outlook.is_decided(self) -> Bool { not @can_count(@first_open) }
 
 // Adds a place for a run that's starting.
 pub fn Outlook.add(edit self) {
+  claim @results == old @results + [none]
+
   @spans.push(widen(@weights, @results.size, @spans[@results.size], none))
   @results.push(none)
 }
@@ -74,10 +77,19 @@ pub fn Outlook.add(edit self) {
 // This takes a step for each run that has started since that one did.
 pub fn Outlook.set(edit self, place: Size, is_failure: Bool?) {
   require place < @results.size
+  claim @results.size == (old @results).size and @results[place] == is_failure
+  claim every other in 0..@results.size {
+    other == place or @results[other] == (old @results)[other]
+  }
 
+  // Taking a result back brings no verdict.
+  claim if is_failure is none and @is_decided() { (old self).is_decided() }
+
+  proof stays_closed(self, min(@first_open, place), @first_open)
   @results[place] = is_failure
   for later in place..@results.size {
     invariant @spans.size == @results.size + 1 and @spans[0] == (old @spans)[0]
+    invariant every kept in 0..=place { @spans[kept] == (old @spans)[kept] }
     invariant every done in 0..later {
       @spans[done + 1] == widen(@weights, done, @spans[done], @results[done])
     }
@@ -120,4 +132,49 @@ proof fn spans_are_exact(outlook: Outlook, place: Size) {
         and can_reach(outlook.weights, outlook.results, place - 1, span.most)
     }
   }
+}
+
+proof fn stays_closed(outlook: Outlook, place: Size, later: Size) {
+  require place <= later <= outlook.results.size
+  claim if outlook.spans[place] is none { outlook.spans[later] is none }
+
+  if place < later { stays_closed(outlook, place, later - 1) }
+}
+
+// Whether `counted` has the same plan, and the first of these results.
+pub spec fn Outlook.agrees_with(self, counted: Sprt) -> Bool {
+  @weights == counted.weights
+    and @budget == counted.budget
+    and counted.failed.size <= @results.size
+    and every place in 0..counted.failed.size { @results[place] == counted.failed[place] }
+}
+
+// The outlook stops where the real count does.
+pub proof fn ends_at_verdict(outlook: Outlook, counted: Sprt, place: Size) {
+  require outlook.agrees_with(counted) and counted.failed.size <= place <= outlook.results.size
+  claim if counted.verdict() is not none { not outlook.can_count(place) and outlook.is_decided() }
+
+  runs = counted.failed.size
+  has_that_evidence(outlook, counted, runs)
+  spans_are_exact(outlook, runs)
+  prove if outlook.spans[runs] is some(span) {
+    can_reach(outlook.weights, outlook.results, runs, span.fewest)
+  }
+
+  stays_closed(outlook, runs, place)
+  stays_closed(outlook, runs, outlook.first_open)
+}
+
+proof fn has_that_evidence(outlook: Outlook, counted: Sprt, runs: Size) {
+  require outlook.agrees_with(counted) and runs <= counted.failed.size
+
+  spec weights = outlook.weights
+  claim every failures: Int {
+    if can_reach(weights, outlook.results, runs, failures) {
+      failures * weights.per_failure - (runs - failures) * weights.per_pass
+        == evidence_of(weights, counted.failed[..runs])
+    }
+  }
+
+  if runs > 0 { has_that_evidence(outlook, counted, runs - 1) }
 }

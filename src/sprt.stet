@@ -25,7 +25,7 @@ pub spec fn Sprt.follows(self, asked: Plan) -> Bool {
   @weights == asked.weights() and @budget == asked.budget
 }
 
-spec fn evidence_of(weights: Weights, failed: [Bool]) -> Int {
+pub spec fn evidence_of(weights: Weights, failed: [Bool]) -> Int {
   failed.sum(is_failure => if is_failure { weights.per_failure } else { -weights.per_pass })
 }
 
