@@ -73,7 +73,7 @@ type Timeout = Duration where it > 0s, "has to be above 0s"
 const trouble_code: u8 = 2
 
 // No run gets past the checks for an interruption.
-claim never uses runner.run_once except [session.attempt, session.carry_out]
+claim never uses runner.run_once except [session.attempt, session.work]
 
 // A process that has a terminal never starts a run, which would share it.
 claim before runner.run_once { job.has_terminal returned false }

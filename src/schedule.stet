@@ -29,7 +29,7 @@ pub type Schedule {
   // The results that aren't counted yet, by their places.
   waiting: Map<Size, Finished> = Map(),
   // The first place whose run couldn't be started.
-  gap: Size? = none,
+  pub readonly gap: Size? = none,
 }
   // The counted runs are the first in starting order, and no result is left waiting that comes
   // next.
@@ -84,7 +84,7 @@ spec fn Schedule.keeps_other_jobs(self, before: Schedule, job_number: Int) -> Bo
 
 pub fn Schedule.new(asked: Plan, job_count: JobNumber, take seeds: Seeds) -> Schedule {
   claim result.counted.runs() == 0 and result.counted.sprt.follows(asked)
-  claim result.job_count() == job_count and result.going() == 0
+  claim result.job_count() == job_count and result.going() == 0 and result.gap is none
 
   counted = Tally.new(asked)
   outlook = Outlook.new(counted.sprt.weights, counted.sprt.budget)
@@ -259,6 +259,18 @@ pub fn Schedule.settle(edit self, now: MonotonicTime) -> Finished? {
   }
 
   claim every place, _ in old @waiting { place < @counted.runs() or @waiting.has(place) }
+
+  // Neither a seed nor a result changes on the way.
+  claim every place, kept in @waiting {
+    identical((old @waiting).get(place), some(kept)) or identical(result, some(kept))
+  }
+
+  claim before count_in_order(_, ready) {
+    every place, kept in ready {
+      identical((old @waiting).get(place), some(kept))
+        or any job in old @jobs { job is :ended(held, _) and identical(held, kept) }
+    }
+  }
 
   proof ends_at_verdict(@outlook, @counted.sprt, @counted.runs())
   index = try @jobs.find_where(job => job is :ended(_, until) and until <= now)

@@ -32,6 +32,21 @@ type News = ended(Run, Outcome) | not_started(Run, Trouble)
 // Stops early if it's canceled. If it fails, `runs` still has the runs so far. However it ends,
 // every run has been cleared up.
 pub fn repeat(test_to_run: Test, edit runs: Schedule, resumes: SignalQueue) {
+  proved require runs.gap is none
+  claim runs.counted.sprt.weights == old runs.counted.sprt.weights
+  claim runs.counted.sprt.budget == old runs.counted.sprt.budget
+  claim runs.job_count() == old runs.job_count()
+
+  // It goes on until there's a verdict, unless it's canceled.
+  claim if succeeds {
+    runs.counted.sprt.verdict() is not none or is_canceled returned true
+  }
+
+  // Every run is of the test that was asked for, and only `take_in` counts any.
+  claim before runner.run_once(started, _, _, _, _) { identical(started, test_to_run) }
+  claim never uses runner.run_once except [work]
+  claim never uses Schedule.settle except [take_in]
+
   job_count = runs.job_count()
   Queue<Run>.new(job_count).with_handle(orders => {
     Queue<News>.new(job_count).with_handle(news => {
@@ -40,11 +55,7 @@ pub fn repeat(test_to_run: Test, edit runs: Schedule, resumes: SignalQueue) {
       Queue<Bool>.new(1).with_handle(stop => {
         (trouble, _) = tasks.all(
           () => direct(test_to_run, edit runs, orders, news, stop, resumes),
-          () => tasks.each_index(job_count, _ => {
-            while queue.pop(orders) is :ok(run) {
-              _ = queue.put(news, carry_out(test_to_run, run, () => { _ = queue.pop(stop) }))
-            }
-          }),
+          () => tasks.each_index(job_count, _ => work(test_to_run, orders, news, stop)),
         )
 
         progress.clear()
@@ -54,7 +65,41 @@ pub fn repeat(test_to_run: Test, edit runs: Schedule, resumes: SignalQueue) {
   })
 }
 
+// Carries out one order at a time, until there are no more.
+fn work(
+  test_to_run: Test,
+  orders: fn(take Request<Run>) -> Response<Run>,
+  news: fn(take Request<News>) -> Response<News>,
+  stop: concurrent fn(take Request<Bool>) -> Response<Bool>,
+) {
+  // Each order is carried out once, and what's sent back is what came of it.
+  claim before carry_out(_, run, _) {
+    last next_order returned some(ordered)
+      and ordered == run
+      and carry_out.calls.size + 1 == next_order.calls.size
+  }
+
+  claim before send(_, sent) { last carry_out returned made and identical(sent, made) }
+  claim send.calls.size == carry_out.calls.size
+
+  while next_order(orders) is some(run) {
+    send(news, carry_out(test_to_run, run, () => { _ = queue.pop(stop) }))
+  }
+}
+
 fn carry_out(test_to_run: Test, run: Run, wait_for_stop: concurrent fn()) -> News {
+  // The run gets its own seed and job number, and its result is sent back under those.
+  claim runner.run_once.calls.size == 1
+  claim before runner.run_once(_, seed, job_number, _, _) {
+    seed == run.seed and job_number == run.job_number
+  }
+
+  claim match result {
+    :ended(sent, noted) =>
+      sent == run and last runner.run_once returned ran and identical(ran, noted)
+    :not_started(sent, _) => sent == run and runner.run_once failed _
+  }
+
   ran = runner.run_once(test_to_run, run.seed, run.job_number, wait_for_stop, _ => {}) catch e {
     return :not_started(run, Trouble { message: "{e}" })
   }
@@ -71,10 +116,31 @@ fn direct(
   stop: fn(take Request<Bool>) -> Response<Bool>,
   resumes: SignalQueue,
 ) -> Trouble? {
+  proved require runs.gap is none
+  claim if result is none {
+    runs.counted.sprt.verdict() is not none or last is_canceled returned true
+  }
+
+  // Every order comes from the schedule, with a seed that no earlier one had.
+  claim before hand_out(_, run) {
+    last Schedule.start returned some(started)
+      and started == run
+      and every hand_out(_, earlier) returned _ { earlier.seed != run.seed }
+  }
+
+  claim before take_in(arrived, _, _, _) {
+    last wait_for_news returned sent and identical(sent, arrived)
+  }
+
   var trouble: Trouble? = none, settled = List<Finished>()
   loop {
+    invariant runs.gap is none or trouble is not none
+    invariant every hand_out(_, earlier) returned _ { runs.seeds.used.has(earlier.seed) }
+
     while runs.start() is some(run) {
-      if not queue.try_put(orders, run) { panic("the queue has room for every job") }
+      invariant every hand_out(_, earlier) returned _ { runs.seeds.used.has(earlier.seed) }
+
+      hand_out(orders, run)
     }
 
     // A standard error that's full blocks every task, so nobody reads the runs' output, just as in
@@ -99,6 +165,17 @@ fn direct(
   trouble
 }
 
+fn hand_out(orders: fn(take Request<Run>) -> Response<Run>, run: Run) {
+  if not queue.try_put(orders, run) { panic("the queue has room for every job") }
+}
+
+fn next_order(orders: fn(take Request<Run>) -> Response<Run>) -> Run? {
+  if queue.pop(orders) is :ok(run) { run } else { none }
+}
+
+// After a cancel nothing is sent, and nobody is waiting for it.
+fn send(news: fn(take Request<News>) -> Response<News>, item: News) { _ = queue.put(news, item) }
+
 // Short waits don't count, or a run that prints without end could never be found to have hung.
 fn is_long_wait(wait: Duration, test_to_run: Test) -> Bool { wait >= test_to_run.timeout / 10 }
 
@@ -119,6 +196,42 @@ fn take_in(
   edit trouble: Trouble?,
   resumes: SignalQueue,
 ) -> List<Finished>? {
+  claim identical(runs.seeds, old runs.seeds)
+  claim (result is none) == last is_canceled returned true
+  claim if old runs.gap is none or old trouble is not none {
+    runs.gap is none or trouble is not none
+  }
+
+  // Each result reaches the schedule as it came out, whether it's a pass or a failure.
+  claim before Schedule.end(_, run, ran, _) {
+    any item in arrived {
+      item is :ended(sent, noted) and sent == run and identical(noted, ran)
+    }
+  }
+
+  claim Schedule.end.calls.size == arrived.count(item => item is :ended(_, _))
+
+  // A result is only settled if there was no cancel by then, and a suspension takes it back first.
+  claim before Schedule.settle {
+    last is_canceled returned false
+      and (last drain returned false or (drain returned true and Schedule.suspend called))
+  }
+
+  claim before Schedule.suspend { last drain returned true }
+  claim if result is not none { last Schedule.settle returned none }
+
+  // No run brings a verdict until a signal that's on its way has had time to arrive.
+  claim if old runs.counted.sprt.verdict() is none and runs.counted.sprt.verdict() is not none {
+    wait_for_late_signal called
+  }
+
+  // That wait comes after the results, and before the look for the signal.
+  claim before Schedule.end {
+    wait_for_late_signal never called and is_canceled never called
+  }
+
+  claim before wait_for_late_signal { is_canceled never called }
+
   for item in arrived {
     match item {
       :ended(run, ran) => {
@@ -136,7 +249,7 @@ fn take_in(
   }
 
   // No run could start meanwhile, so this wait holds up nothing else.
-  if runs.is_decided() and not runs.is_over() { wait_for_late_signal() }
+  if runs.is_decided() and runs.counted.sprt.verdict() is none { wait_for_late_signal() }
 
   // After Ctrl-Z a test's clock ran on and nobody read its output, so it might seem to have hung.
   now = Clock.monotonic()
