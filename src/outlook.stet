@@ -88,6 +88,7 @@ pub fn Outlook.set(edit self, place: Size, is_failure: Bool?) {
   proof stays_closed(self, min(@first_open, place), @first_open)
   @results[place] = is_failure
   for later in place..@results.size {
+    // The spans up to the place stay as they were, and those after it are renewed in order.
     invariant @spans.size == @results.size + 1 and @spans[0] == (old @spans)[0]
     invariant every kept in 0..=place { @spans[kept] == (old @spans)[kept] }
     invariant every done in 0..later {

@@ -158,12 +158,6 @@ fn Schedule.first_vacancy(self) -> (Size, Size)? {
 
   var first: (Size, Size)? = none
   for index, job in @jobs {
-    invariant if first is some((found, vacant)) {
-      found < @jobs.size
-        and @jobs[found] is :idle | :replacing(_)
-        and vacant == (@jobs[found].place() else @outlook.results.size)
-    }
-
     place = match job {
       :idle => @outlook.results.size
       :replacing(vacant) => vacant

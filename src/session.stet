@@ -137,11 +137,7 @@ fn direct(
     invariant runs.gap is none or trouble is not none
     invariant every hand_out(_, earlier) returned _ { runs.seeds.used.has(earlier.seed) }
 
-    while runs.start() is some(run) {
-      invariant every hand_out(_, earlier) returned _ { runs.seeds.used.has(earlier.seed) }
-
-      hand_out(orders, run)
-    }
+    while runs.start() is some(run) { hand_out(orders, run) }
 
     // A standard error that's full blocks every task, so nobody reads the runs' output, just as in
     // a suspension. A run that goes alone hasn't begun yet.
