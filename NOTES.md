@@ -1,7 +1,11 @@
 # Notes
 
 ## Open questions about the spec
-None.
+- **Is a folder allowed to stay after a signal that can't be caught?** Rule 12 excepts only SIGKILL. But
+  Stet can't catch the signals for faults either, such as SIGABRT and SIGSEGV, so they act like it.
+- **Which comes first at an interruption, the 30 s or rule 12?** I kept the 30 s. The removals share 20 s
+  of it, so with many jobs and very large folders some may stay, with a message. At a verdict they get
+  all the time that they take.
 
 ## Rules that must always hold
 1. It stops at the first run that crosses a decision boundary, and never goes over my budget. It
@@ -33,6 +37,7 @@ its own name, to rules 7 and 9, and a disk that stops answering, to rules 8 and 
 - At a verdict, the runs still going are stopped together, as at Ctrl-C. That isn't a failure. After an
   interruption, the report counts only the runs before the first unfinished one.
 - A run that failed by itself after the last counted one is listed below the groups, in starting order.
+  That includes one whose time ran out before the verdict, and that was still being ended.
 - Clearing up after one run never ends or fails another.
 - The boundaries are the likelihood ratios `1/alpha` and `beta`, and not Wald's, which can be wrong
   more often than the user allowed.
@@ -55,14 +60,20 @@ its own name, to rules 7 and 9, and a disk that stops answering, to rules 8 and 
   meant for the first. `stty tostop` doesn't hold back the output of either.
 - SIGINT, SIGTERM, SIGHUP and SIGQUIT interrupt the program, which reports and then ends by that
   signal, within 30 s. A signal that only the test gets is a failure.
+- Any other signal that can be caught and would end it, such as SIGUSR1, SIGALRM or SIGXCPU, interrupts
+  it too, even if it started out ignored. But nothing then ends the program at 30 s if it's stuck.
 - A shutdown may reach the test first. So the program waits 200 ms for its own signal after a run that
-  ends by one of those, brings a verdict, fails in a new way, or is a replay. It doesn't wait after
-  other runs, so as an exception to rule 4, one that answers a shutdown with an ordinary result can be
-  in the counts of a report that has no verdict.
+  ends by one of those four, brings a verdict, fails in a way that no counted run has, or is a replay.
+  Other jobs go on meanwhile. It doesn't wait after other runs, so as an exception to rule 4, one that
+  answers a shutdown with an ordinary result can be in the counts of a report that has no verdict, or
+  among the failures that weren't counted.
 - A run during which the program was suspended, as by Ctrl-Z, is interrupted. Once it has ended, another
   takes its place in the order, except in `replay`, which says so and exits with 2.
+- With several jobs, a write to standard error that blocks for a tenth of the time limit, as after
+  Ctrl-S, counts as a suspension.
 - A test that can't be started isn't a failure. No later run starts, and the earlier ones finish and
-  are reported. If they bring a verdict it stands, and otherwise the exit code is 2.
+  are reported. One of those that was suspended is still replaced. If they bring a verdict it stands,
+  and otherwise the exit code is 2.
 - A run that exits with 0 passes even if it left processes running.
 - After SIGKILL there's no report. The run's processes end, but its folder stays.
   So does anything that can't be removed, or not within 20 s of an interruption, with a message.
@@ -77,5 +88,6 @@ its own name, to rules 7 and 9, and a disk that stops answering, to rules 8 and 
   line number. Up to 12 are taken from the last MiB.
 - Failures are streaky if the one-sided exact runs test gives p <= 0.05. If no order of the results
   could have, the report says that it can't tell.
-- Each failure and its seed go to standard error at once. A terminal also gets a status line, and
-  "flaky: stopping..." at any interruption.
+- Each failure and its seed go to standard error at once, with the run's place in the order. A terminal
+  also gets a status line, and "flaky: stopping..." at any interruption. With several jobs, the status
+  line says how many runs are going.
