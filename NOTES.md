@@ -1,11 +1,7 @@
 # Notes
 
 ## Open questions about the spec
-- **Is a folder allowed to stay after a signal that can't be caught?** Rule 12 excepts only SIGKILL. But
-  Stet can't catch the signals for faults either, such as SIGABRT and SIGSEGV, so they act like it.
-- **Which comes first at an interruption, the 30 s or rule 12?** I kept the 30 s. The removals share 20 s
-  of it, so with many jobs and very large folders some may stay, with a message. At a verdict they get
-  all the time that they take.
+None.
 
 ## Rules that must always hold
 1. It stops at the first run that crosses a decision boundary, and never goes over my budget. It
@@ -25,9 +21,12 @@
     `--jobs`.
 11. No more than `--jobs` runs are going at once, and no two of those share a job number.
 12. However a measurement ends, short of SIGKILL, every run that it started is cleared up.
+13. An excused run changes no verdict, group or streak.
+14. A run that didn't print the text of `--excuse` is never excused. Without that option, none is.
 
-README.md's limits give two exceptions that the owner has accepted: a test that opens the terminal by
-its own name, to rules 7 and 9, and a disk that stops answering, to rules 8 and 12.
+README.md's limits give four exceptions that the owner has accepted: a test that opens the terminal by
+its own name, to rules 7 and 9; a disk that stops answering, to rules 8 and 12; and signals that can't
+be caught and folders too large to remove in time, to rule 12.
 
 ## Other rules
 - Results are counted in the order that the runs started. A run is going until it's been cleared up,
@@ -74,6 +73,18 @@ its own name, to rules 7 and 9, and a disk that stops answering, to rules 8 and 
 - A test that can't be started isn't a failure. No later run starts, and the earlier ones finish and
   are reported. One of those that was suspended is still replaced. If they bring a verdict it stands,
   and otherwise the exit code is 2.
+- A run that exits with a code other than 0, or is killed by a signal, is excused if the text of
+  `--excuse` is in the last MiB of its output. One that hangs hasn't given up, so rule 3 holds for it.
+- That text is compared byte for byte with standard output and standard error, joined in the order that
+  they were written. Color codes aren't taken out. It may begin with a dash, and can't be empty.
+- An excused run uses none of the budget. A fresh one takes its place in the order, if that place can
+  still be counted.
+- A place in which ten runs were excused is treated as a test that can't be started. So if no run was
+  counted or failed, there's only the message, and no report.
+- A run that's interrupted or suspended isn't excused, whatever it printed. It neither adds to its
+  place's ten nor starts them again.
+- Each excused run goes to standard error at once, with its place and its seed. The report gives only
+  their number, which includes any after the last counted run.
 - A run that exits with 0 passes even if it left processes running.
 - After SIGKILL there's no report. The run's processes end, but its folder stays.
   So does anything that can't be removed, or not within 20 s of an interruption, with a message.
