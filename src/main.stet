@@ -32,10 +32,13 @@ data Measure {
   beta: Risk = rate.percent(5),               // the risk of accepting an unacceptable test
   jobs: JobNumber = 1,                        // the most runs going at once
   timeout: Timeout = runner.default_timeout,  // a run that takes longer has hung
+  excuse: cli.AnyText?,                       // replace a run that gives up with this in its output
   start_in: cli.File?,                        // start each run here, and not in its empty folder
   program: cli.Setting,
   arguments: cli.Rest,
-} where acceptable.is_below(unacceptable), "--acceptable has to be below --unacceptable"
+}
+  where acceptable.is_below(unacceptable), "--acceptable has to be below --unacceptable",
+    excuse?.text() != "", "--excuse can't be empty"
 
 Measure is cli.Cli {
   acceptable as "--acceptable RATE"
@@ -45,6 +48,7 @@ Measure is cli.Cli {
   beta as "--beta RATE"
   jobs as "--jobs N"
   timeout as "--timeout DURATION"
+  excuse as "--excuse TEXT"
   start_in as "--in FOLDER"
   program as "PROGRAM"
   arguments as "ARGUMENT"
@@ -132,6 +136,7 @@ fn measure(options: Measure, resumes: SignalQueue) -> u8 {
     start_in: options.start_in?.path(),
     timeout: options.timeout,
     runs_alone: options.jobs == 1,
+    excuse: options.excuse.map(given => system.raw_name_bytes(given.text())),
   }
 
   var runs = Schedule.new(asked, options.jobs, Seeds.new(Random.below(Int.max_value())))
@@ -175,6 +180,7 @@ fn replay(options: Replay, resumes: SignalQueue) -> u8 {
       io.report(1, "flaky: failed: {system.unquoted_line(failure.symptom.ending.describe())}")
     }
     :interrupted => io.report(trouble_code, "flaky: interrupted")
+    :excused(_) => panic("a replay is given no excuse")
   }
 }
 

@@ -154,6 +154,7 @@ test "a wrong command line runs nothing" {
     ("--acceptable 1% --unacceptable 5% --budget 9 --jobs 0", "--jobs"),
     ("--acceptable 1% --unacceptable 5% --budget 9 --jobs 257", "--jobs"),
     ("--acceptable 1% --unacceptable 5% --budget 9 --jobs 1.5", "--jobs"),
+    ("--acceptable 1% --unacceptable 5% --budget 9 --excuse ''", "--excuse"),
   )
 
   with_tool(() => {
@@ -893,5 +894,57 @@ test "with any jobs, a measurement counts the runs that a plain model does" (
       expect is_listed == process.stderr().contains("seed {seed_of_run(index)}: ")
       if is_listed { expect runs[index].is_failure() }
     }
+  })
+}
+
+// One failure decides, and so do five passes.
+const excusing = "measure --acceptable 0 --unacceptable 50% --timeout 1m --excuse 'in use'"
+
+// The run prints the excuse at once, and ends after this time.
+fn port_taken(time: Duration = 1s, code: Int = 1) -> Script {
+  Script { steps: [:stderr("bind: address already in use\n"), :sleep(time)], code }
+}
+
+test "an excused run is noted as it ends, and a fresh one takes its place within the budget" {
+  with_tool(() => {
+    scripts = [lasting(1s), port_taken(), port_taken(1s, 0), port_taken(1s, 3)]
+    process = start_runs("{excusing} --budget 5", scripts)
+    _ = tasks.sleep(2.1s)
+    first = "flaky: run 2 was excused, with seed {seed_of_run(1)}: exit code 1\n"
+    expect process.stderr() == first
+    expect process.wait_for_exit(1h) == 0 and is_cleared_up()
+    expect process.stdout().contains("Runs: 5 counted, 5 passed, 0 failed\n")
+    expect process.stderr()
+      == "{first}flaky: run 3 was excused, with seed {seed_of_run(3)}: exit code 3\n"
+    expect Exec.calls.size == 7 and Set.of(List.filled_by(7, index => seed_of_run(index))).size == 7
+  })
+}
+
+test "an excuse may begin with a dash" {
+  with_tool(() => {
+    Exec.register_once("check", Script { steps: [:stdout("--- FAIL: TestPort\n")], code: 1 })
+    expect run_command("{strict} --excuse '--- FAIL: TestPort' check").exit_code == 0
+  })
+}
+
+test "a run that printed the excuse and then hung is a failure, and its replay has no excuse" {
+  with_tool(() => {
+    process = start_runs("{excusing} --budget 5", [port_taken(1h)])
+    expect process.wait_for_exit(1h) == 1 and not process.stderr().contains("excused")
+    expect process.stdout().contains("Failure 1: hung, in 1 run\n")
+    expect process.stdout()
+      .contains("  flaky replay --seed {seed_of_run(0)} --timeout=60s -- check\n")
+    expect run_command("replay --seed 7 --excuse busy check").exit_code == 2
+  })
+}
+
+test "a run that printed the excuse and was then interrupted isn't excused" {
+  // In the last case, a shutdown reaches the run first.
+  script = each(port_taken(1h), port_taken(10s, 143))
+  with_tool(() => {
+    process = start_runs("{excusing} --budget 5", [script])
+    _ = tasks.sleep(10.1s)
+    process.signal(:term)
+    expect process.wait_for_exit(10s) == 143 and process.stderr() == "" and Exec.calls.size == 1
   })
 }

@@ -1,7 +1,7 @@
 // What came of one run.
 import unix
 
-pub type Outcome = passed | failed(Failure) | interrupted
+pub type Outcome = passed | failed(Failure) | interrupted | excused(Ending)
 
 pub type Ending = exited(Int) | killed(Int) | hung
 
@@ -11,12 +11,12 @@ pub data Symptom { ending: Ending, fingerprint: Text }
 // `clues` are the lines of output that seem to say what went wrong.
 pub data Failure { symptom: Symptom, clues: List<Text> }
 
-// An interrupted run has neither passed nor failed.
+// An interrupted or excused run has neither passed nor failed.
 pub fn Outcome.is_failure(self) -> Bool? {
   match self {
     :passed => false
     :failed(_) => true
-    :interrupted => none
+    :interrupted | :excused(_) => none
   }
 }
 

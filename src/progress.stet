@@ -1,6 +1,6 @@
 // Shows on standard error how the runs are going.
 import system
-import ./outcome { Failure }
+import ./outcome { Ending, Failure }
 import ./schedule { Finished, Run, Schedule }
 
 // Notes the runs that have just been settled, and renews the status line.
@@ -10,6 +10,7 @@ pub fn update(runs: Schedule, settled: [Finished]) {
     match finished.outcome {
       :passed => {}
       :failed(failure) => note_failure(finished.run, failure)
+      :excused(ending) => note_excuse(finished.run, ending)
       // One that was stopped at the end needs no note.
       :interrupted => if not runs.is_over() { note_suspension() }
     }
@@ -34,6 +35,11 @@ pub fn clear() { draw("") }
 fn note_failure(run: Run, failure: Failure) {
   ending = system.unquoted_line(failure.symptom.ending.describe())
   Log.line("flaky: run {run.place + 1} failed with seed {run.seed}: {ending}")
+}
+
+fn note_excuse(run: Run, ending: Ending) {
+  how = system.unquoted_line(ending.describe())
+  Log.line("flaky: run {run.place + 1} was excused, with seed {run.seed}: {how}")
 }
 
 fn note_suspension() { Log.line("flaky: a run was suspended, so it doesn't count") }

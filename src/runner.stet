@@ -15,6 +15,7 @@ pub data Test {
   start_in: Path?,  // With none, a run starts in its fresh folder.
   timeout: Duration,
   runs_alone: Bool = true,
+  excuse: List<u8>? = none,  // A run that gives up with this in its output hasn't failed.
 }
 
 pub const default_timeout = 5m
@@ -41,7 +42,7 @@ pub CannotStart is Shown {
 // How long a run has to clean up, between SIGTERM and SIGKILL.
 const grace = 2s
 
-// A test may print without end, so only this much is searched for clues.
+// A test may print without end, so only this much is searched for clues and for the excuse.
 const kept_output_bytes = 1 << 20
 
 // If `wait_for_stop` returns, the run is interrupted as by a cancel, but its cleanup isn't.
@@ -95,7 +96,7 @@ pub fn run_once(
     if tail.size > 2 * kept_output_bytes { tail.remove_range(0, kept_output_bytes / 2) }
   })
 
-  outcome_of(status, last_lines(tail), folder) catch e {
+  outcome_of(status, tail, folder, test_to_run.excuse) catch e {
     fail CannotStart {
       program: copy Str(test_to_run.program),
       folder: test_to_run.start_in?.display(),
@@ -113,12 +114,20 @@ fn last_lines(output: [u8]) -> [u8] {
 
 data NotStarted { reason: system.FsError? }
 
-fn outcome_of(status: exec.ExitStatus, output: [u8], folder: Str) -> Outcome {
+fn outcome_of(status: exec.ExitStatus, output: [u8], folder: Str, excuse: List<u8>?) -> Outcome {
   // Only exit code 0 passes, and a hang is a failure.
   claim (succeeds and result is :passed) == (status is :exited(0))
-  claim if status is :timed_out | :needs_terminal | :killed(_) { succeeds and result is :failed(_) }
-  claim if status is :exited(code) and code != 0 { succeeds and result is :failed(_) }
+  claim if status is :timed_out | :needs_terminal { succeeds and result is :failed(_) }
   claim if status is :canceled { succeeds and result is :interrupted }
+
+  // A run that gives up is excused if the text is in the last MiB of its output, and fails if not.
+  claim if status is :killed(_) or (status is :exited(code) and code != 0) {
+    if excuse is some(text) and output.last_items(1_048_576).contains(text) {
+      succeeds and result is :excused(_)
+    } else {
+      succeeds and result is :failed(_)
+    }
+  }
 
   ending: Ending = match status {
     :exited(0) => return :passed
@@ -132,9 +141,13 @@ fn outcome_of(status: exec.ExitStatus, output: [u8], folder: Str) -> Outcome {
     :too_large => panic("the output has no limit")
   }
 
+  has_excuse = excuse is some(text) and output.last_items(kept_output_bytes).contains(text)
+  if has_excuse and ending is not :hung { return :excused(ending) }
+
   // A long output takes a tenth of a second, and other runs mustn't time out behind many of those.
+  lines = last_lines(output)
   failure =
-    tasks.uncanceled(forever, () => cores.compute(() => clues.diagnose(ending, output, folder)))
+    tasks.uncanceled(forever, () => cores.compute(() => clues.diagnose(ending, lines, folder)))
   :failed(failure else panic("nothing cuts it short"))
 }
 

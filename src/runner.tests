@@ -16,16 +16,24 @@ with Env = FakeEnv { vars: Map(), arguments: [] },
   Process = FakeProcess.new(),
   Random = FakeRandom.new()
 
-fn run_check() -> Outcome {
-  check = Test { program: "check", arguments: ["--seed=\{seed}"], start_in: none, timeout: 1m }
+fn run_check(excuse: Str? = none) -> Outcome {
+  check = Test {
+    program: "check",
+    arguments: ["--seed=\{seed}"],
+    start_in: none,
+    timeout: 1m,
+    excuse: excuse.map(text => copy text.bytes),
+  }
+
   run_once(check, 7, 3, () => { _ = tasks.sleep(forever) }, _ => {})
 }
 
-fn outcome_with(script: Script) -> Text {
+fn outcome_with(script: Script, excuse: Str? = none) -> Text {
   Exec.register("check", script)
-  match run_check() {
+  match run_check(excuse) {
     :passed => "passed"
     :interrupted => "interrupted"
+    :excused(ending) => "excused: {ending.describe()}"
     :failed(failure) => "{failure.symptom.ending.describe()}: {failure.clues.join("|")}"
   }
 }
@@ -80,4 +88,35 @@ test "a test that can't start is neither a pass nor a failure" {
   expect run_check() fails CannotStart { reason: some(:missing), .. }
   Exec.register("check", Script { runnable: false })
   expect run_check() fails CannotStart { reason: none, .. }
+}
+
+test "a run that gives up with the excuse in its output is excused, however that was printed" {
+  script = each(
+    Script { steps: [:stdout("bind: [port] in use?\nFAIL\n")] },
+    Script { steps: [:stderr("[port] in use?")] },
+    Script { steps: [:stdout("[port] in"), :sleep(1s), :stdout(" use?\n")] },
+    Script { steps: [:stdout("{"x".repeat(5000)}[port] in use?\rgone\n")] },
+  )
+
+  code = each(1, 4, 255)
+  expect outcome_with(Script { ..script, code }, "[port] in use?") == "excused: exit code {code}"
+}
+
+test "the excuse is plain text, and capitals matter" {
+  printed = each("[Port] in use?", "p in use", "[port] in use", "[port]  in use?", "")
+  expect outcome_with(Script { steps: [:stdout(printed)], code: 1 }, "[port] in use?")
+    == "exit code 1: {printed}"
+}
+
+expect outcome_with(Script { steps: [:stdout("busy")] }, "busy") == "passed"
+
+expect outcome_with(Script { steps: [:stdout("busy"), :sleep(61s)], code: 1 }, "busy")
+  == "hung: busy"
+
+test "the excuse is looked for in exactly the last MiB, even in a line that begins before it" {
+  before = "x".repeat(each(0, 1 << 20, 3 << 20))
+  (beyond, outcome) = each((0, "excused: exit code 1"), (1, "exit code 1: bye"))
+  after = "!".repeat((1 << 20) - "busy\nbye".size + beyond)
+  expect outcome_with(Script { steps: [:stdout("{before}busy{after}\nbye")], code: 1 }, "busy")
+    == outcome
 }

@@ -17,7 +17,7 @@ type Job =
   // The run has been cleared up, but a signal or a suspension may still turn out to have caused
   // this.
   | ended(Finished, until: MonotonicTime)
-  // Its run was interrupted, and another has to take this place.
+  // Its run was interrupted or excused, and another has to take this place.
   | replacing(Size)
 
 pub type Schedule {
@@ -39,7 +39,7 @@ pub type Schedule {
   // Each later place is in the hands of one job, or has one result waiting.
   claim every place, finished in @waiting {
     finished.run.place == place
-      and finished.outcome is not :interrupted
+      and finished.outcome is :passed | :failed(_)
       and @counted.runs() <= place < @outlook.results.size
       and @outlook.results[place] == finished.outcome.is_failure()
   }
@@ -127,7 +127,7 @@ pub fn Schedule.start(edit self) -> Run? {
       and @keeps_other_jobs(old self, run.job_number)
   }
 
-  // It comes last in the order, or else in the place of an interrupted run.
+  // It comes last in the order, or else in the place of an interrupted or excused run.
   claim if result is some(run) {
     run.place == ((old @jobs)[run.job_number - 1].place() else (old @outlook).results.size)
   }
@@ -245,8 +245,9 @@ pub fn Schedule.settle(edit self, now: MonotonicTime) -> Finished? {
 
   claim every index, job in old @jobs { job is :ended(_, _) or identical(@jobs[index], job) }
 
-  // An interrupted run doesn't count at all, and any other is counted or waits for its turn.
-  claim if result is some(finished) and finished.outcome is not :interrupted {
+  // An interrupted or excused run doesn't count at all, and any other is counted or waits for its
+  // turn.
+  claim if result is some(finished) and finished.outcome is :passed | :failed(_) {
     finished.run.place < @counted.runs() or @waiting.has(finished.run.place)
   } else {
     identical(@counted, old @counted) and identical(@waiting, old @waiting)
@@ -269,7 +270,7 @@ pub fn Schedule.settle(edit self, now: MonotonicTime) -> Finished? {
   proof ends_at_verdict(@outlook, @counted.sprt, @counted.runs())
   index = try @jobs.find_where(job => job is :ended(_, until) and until <= now)
   :ended(finished, _) = replace(edit @jobs[index], :idle) else panic("it was just found")
-  if finished.outcome is :interrupted {
+  if finished.outcome is :interrupted | :excused(_) {
     @jobs[index] = :replacing(finished.run.place)
     return finished
   }
@@ -282,7 +283,7 @@ pub fn Schedule.settle(edit self, now: MonotonicTime) -> Finished? {
 
 // Counts the results that come next, up to a verdict or a place that has none.
 fn count_in_order(edit counted: Tally, edit waiting: Map<Size, Finished>) {
-  proved require every _, finished in waiting { finished.outcome is not :interrupted }
+  proved require every _, finished in waiting { finished.outcome is :passed | :failed(_) }
   claim counted.sprt.weights == old counted.sprt.weights
   claim counted.sprt.budget == old counted.sprt.budget
   claim counted.sprt.verdict() is not none or not waiting.has(counted.runs())

@@ -332,10 +332,14 @@ fn attempt(
 }
 
 fn was_stopped_by_signal(ran: Outcome) -> Bool {
-  :failed(failure) = ran else return false
+  ending = match ran {
+    :failed(failure) => failure.symptom.ending
+    :excused(how) => how
+    :passed | :interrupted => return false
+  }
+
   signals.to_stop.any(signal => {
-    failure.symptom.ending == :killed(signal.number)
-      or failure.symptom.ending == :exited(signal.exit_code())
+    ending == :killed(signal.number) or ending == :exited(signal.exit_code())
   })
 }
 

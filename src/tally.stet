@@ -43,8 +43,8 @@ spec fn Tally.seeds_of(self, symptom: Symptom) -> [Seed] {
 pub fn Tally.record(edit self, seed: Seed, result_of_run: Outcome) {
   proved require @sprt.verdict() is none
 
-  // An interrupted run doesn't count at all, and any other counts once.
-  claim if result_of_run is :interrupted {
+  // An interrupted or excused run doesn't count at all, and any other counts once.
+  claim if result_of_run is :interrupted | :excused(_) {
     identical(self, old self)
   } else {
     @sprt.failed == old @sprt.failed + [result_of_run is :failed(_)]
@@ -60,7 +60,7 @@ pub fn Tally.record(edit self, seed: Seed, result_of_run: Outcome) {
   }
 
   match result_of_run {
-    :interrupted => {}
+    :interrupted | :excused(_) => {}
     :passed => {
       @sprt.record(false)
       @passes += 1
