@@ -913,7 +913,7 @@ test "an excused run is noted as it ends, and a fresh one takes its place within
     first = "flaky: run 2 was excused, with seed {seed_of_run(1)}: exit code 1\n"
     expect process.stderr() == first
     expect process.wait_for_exit(1h) == 0 and is_cleared_up()
-    expect process.stdout().contains("Runs: 5 counted, 5 passed, 0 failed\n")
+    expect process.stdout().contains("5 passed, 0 failed\n  Excused, so not counted: 2 runs.\n")
     expect process.stderr()
       == "{first}flaky: run 3 was excused, with seed {seed_of_run(3)}: exit code 3\n"
     expect Exec.calls.size == 7 and Set.of(List.filled_by(7, index => seed_of_run(index))).size == 7
@@ -946,5 +946,21 @@ test "a run that printed the excuse and was then interrupted isn't excused" {
     _ = tasks.sleep(10.1s)
     process.signal(:term)
     expect process.wait_for_exit(10s) == 143 and process.stderr() == "" and Exec.calls.size == 1
+    expect not process.stdout().contains("Excused")
+  })
+}
+
+test "a run that's excused after the last counted one is only in their number" {
+  with_tool(() => {
+    process = start_runs("{excusing} --budget 5 --jobs 2", [lasting(5s, 4), port_taken()])
+    expect process.wait_for_exit(1h) == 1 and Exec.calls.size == 3 and is_cleared_up()
+    expect not process.stdout().contains(seed_of_run(1))
+    expect process.stdout().contains("""
+      Runs: 1 counted, 0 passed, 1 failed (100%)
+        Measured with --jobs 2.
+        Runs that share a port, a file or a busy machine can fail each other.
+        Excused, so not counted: 1 run.
+      Streaks:
+      """)
   })
 }

@@ -10,8 +10,12 @@ const seeds_per_line = 8
 
 pub fn write(asked: Plan, runs: Schedule) -> Text {
   counted = runs.counted
-  var lines =
-    verdict_lines(asked, counted) + [runs_line(counted)] + job_lines(runs) + streak_lines(counted)
+  var lines = verdict_lines(asked, counted) + [runs_line(counted)] + job_lines(runs)
+  if runs.excused() > 0 {
+    lines.push("  Excused, so not counted: {runs.excused().with_noun("run", "runs")}.")
+  }
+
+  lines.append(streak_lines(counted))
 
   // The commonest failure comes first.
   for index, entry in counted.groups.entry_list().sorted_by(entry => -entry.value.seeds.size) {

@@ -3,8 +3,8 @@ import ./outcome { Outcome }
 import ./rate { percent }
 import ./seeds { Seeds }
 
-// Each letter is a run: a dot passes, H hangs and F exits with 1. The seeds are shown as 1, 2 and
-// so on.
+// Each letter is a run: a dot passes, H hangs, F exits with 1 and E is excused. The seeds are shown
+// as 1, 2 and so on.
 fn report_of(acceptable: Int, unacceptable: Int, results: Str) -> Text {
   asked = Plan {
     acceptable: percent(acceptable),
@@ -20,6 +20,7 @@ fn report_of(acceptable: Int, unacceptable: Int, results: Str) -> Text {
     result: Outcome = match letter {
       'H' => :failed(clues.diagnose(:hung, "", "/scratch"))
       'F' => :failed(clues.diagnose(:exited(1), "error: run {index + 1} lost\nbye", "/scratch"))
+      'E' => :excused(:exited(1))
       else => :passed
     }
 
@@ -80,6 +81,26 @@ test "an undecided test that fails in streaks" {
     """
 }
 
+test "excused runs get one line, and neither join a group nor break a streak" {
+  expect report_of(5, 20, "E.FEEF.EF") == """
+    Verdict: unacceptable
+      A test that fails 5% or less of its runs gets this verdict at most 5% of the time.
+    Runs: 5 counted, 2 passed, 3 failed (60%)
+      Excused, so not counted: 4 runs.
+    Streaks: can't tell, with so few results
+
+    Failure 1: exit code 1, in 3 runs
+      | error: run 3 lost
+      | bye
+      Seeds: 3 6 9
+
+    """
+
+  expect report_of(30, 40, ".....HHEHHH..........HEHHHH.....")
+    .contains("2 runs.\nStreaks: yes\n  The failures came in 2 streaks, the longest of 5. ")
+}
+
+expect report_of(0, 50, ".E...").contains("0 failed\n  Excused, so not counted: 1 run.\nStreaks:")
 expect report_of(30, 40, "").starts_with("Verdict: none, as the runs were cut short\n")
 expect report_of(30, 40, "F..F..F..F..").contains("Streaks: no sign of them\n")
 expect report_of(0, 40, "F").contains("1 failed (100%)\nStreaks: can't tell, with no passes\n")

@@ -28,6 +28,8 @@ pub type Schedule {
   jobs: List<Job>,
   // The results that aren't counted yet, by their places.
   waiting: Map<Size, Finished> = Map(),
+  // How many runs were excused in each place that had any.
+  excuses: Map<Size, Size> = Map(),
   // The first place whose run couldn't be started.
   pub readonly gap: Size? = none,
 }
@@ -101,6 +103,7 @@ pub fn Schedule.is_decided(self) -> Bool { @outlook.is_decided() }
 
 pub fn Schedule.job_count(self) -> Size { @jobs.size }
 pub fn Schedule.going(self) -> Size { @jobs.count(job => job is :going(_, _)) }
+pub fn Schedule.excused(self) -> Int { @excuses.values().sum() }
 
 // When the next result can be settled.
 pub fn Schedule.next_due(self) -> MonotonicTime? {
@@ -270,6 +273,7 @@ pub fn Schedule.settle(edit self, now: MonotonicTime) -> Finished? {
   proof ends_at_verdict(@outlook, @counted.sprt, @counted.runs())
   index = try @jobs.find_where(job => job is :ended(_, until) and until <= now)
   :ended(finished, _) = replace(edit @jobs[index], :idle) else panic("it was just found")
+  if finished.outcome is :excused(_) { @excuses.get_or_insert(finished.run.place, 0) += 1 }
   if finished.outcome is :interrupted | :excused(_) {
     @jobs[index] = :replacing(finished.run.place)
     return finished
