@@ -964,3 +964,62 @@ test "a run that's excused after the last counted one is only in their number" {
       """)
   })
 }
+
+test "each place has its own ten excuses" {
+  with_tool(() => {
+    nine = List.filled(9, port_taken())
+    process = start_runs("{excusing} --budget 5", nine + [lasting(1s)] + nine)
+    expect process.wait_for_exit(1h) == 0 and Exec.calls.size == 23
+    expect process.stdout().contains("5 passed, 0 failed\n  Excused, so not counted: 18 runs.\n")
+  })
+}
+
+test "ten excuses in one place cut the runs short" {
+  passes = each(0, 2)
+  with_tool(() => {
+    Exec.register("check", port_taken())
+    process = start_runs("{excusing} --budget 50", List.filled(passes, lasting(1s)))
+    expect process.wait_for_exit(1h) == 2 and Exec.calls.size == passes + 10 and is_cleared_up()
+    place = passes + 1
+    notes = List.filled_by(10, index => {
+      "flaky: run {place} was excused, with seed {seed_of_run(passes + index)}: exit code 1\n"
+    })
+
+    expect process.stderr()
+      == notes.join("") + "flaky: no result for run {place}, as it has been excused 10 times\n"
+
+    // As with a missing program, there's no report of no runs.
+    expect process.stdout().is_empty() == (passes == 0)
+    expect passes == 0 or process.stdout() == """
+      Verdict: none, as the runs were cut short
+        It would take 3 more passes in a row to be acceptable.
+      Runs: 2 counted, 2 passed, 0 failed
+        Excused, so not counted: 10 runs.
+      Streaks: can't tell, with no failures
+
+      """
+  })
+}
+
+test "after the tenth excuse, the earlier runs finish, and their verdict stands" {
+  (code, exit_code, verdict) = each((1, 1, "unacceptable"), (0, 2, "none"))
+  with_tool(() => {
+    // The first run is excused too, and is still replaced after the second place's tenth.
+    scripts = List.filled(1, port_taken(30s)) + List.filled(10, port_taken()) + [lasting(1s, code)]
+    process = start_runs("{excusing} --budget 50 --jobs 2", scripts)
+    expect process.wait_for_exit(1h) == exit_code and Exec.calls.size == 12 and is_cleared_up()
+    expect process.stdout().starts_with("Verdict: {verdict}")
+    expect process.stdout().contains("Runs: 1 counted") and process.stdout().contains(": 11 runs.")
+    expect process.stderr().ends_with("no result for run 2, as it has been excused 10 times\n")
+  })
+}
+
+test "if several places use up their excuses, the message names the earliest" {
+  with_tool(() => {
+    Exec.register("check", port_taken())
+    process = start_runs("{excusing} --budget 50 --jobs 3", [lasting(50s), port_taken(30s)])
+    expect process.wait_for_exit(1h) == 2 and process.stdout().contains(": 20 runs.")
+    expect process.stderr().count("excused 10 times") == 1
+    expect process.stderr().contains("no result for run 2, ")
+  })
+}

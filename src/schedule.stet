@@ -11,6 +11,9 @@ pub data Run { place: Size, seed: Seed, job_number: JobNumber }
 
 pub data Finished { run: Run, outcome: Outcome }
 
+// A place that has had this many excused runs gets no more.
+pub const max_excuses = 10
+
 type Job =
   | idle
   | going(Run, is_suspended: Bool)
@@ -30,7 +33,7 @@ pub type Schedule {
   waiting: Map<Size, Finished> = Map(),
   // How many runs were excused in each place that had any.
   excuses: Map<Size, Size> = Map(),
-  // The first place whose run couldn't be started.
+  // The first place whose run couldn't be started, or that has used up its excuses.
   pub readonly gap: Size? = none,
 }
   // The counted runs are the first in starting order, and no result is left waiting that comes
@@ -273,13 +276,21 @@ pub fn Schedule.settle(edit self, now: MonotonicTime) -> Finished? {
   proof ends_at_verdict(@outlook, @counted.sprt, @counted.runs())
   index = try @jobs.find_where(job => job is :ended(_, until) and until <= now)
   :ended(finished, _) = replace(edit @jobs[index], :idle) else panic("it was just found")
-  if finished.outcome is :excused(_) { @excuses.get_or_insert(finished.run.place, 0) += 1 }
+  place = finished.run.place
+  if finished.outcome is :excused(_) {
+    @excuses.get_or_insert(place, 0) += 1
+    if @excuses.get(place) == max_excuses {
+      @gap = min(place, @gap else place)
+      return finished
+    }
+  }
+
   if finished.outcome is :interrupted | :excused(_) {
-    @jobs[index] = :replacing(finished.run.place)
+    @jobs[index] = :replacing(place)
     return finished
   }
 
-  @waiting[finished.run.place] = finished
+  @waiting[place] = finished
   count_in_order(edit @counted, edit @waiting)
   proof ends_at_verdict(@outlook, @counted.sprt, @counted.runs())
   finished

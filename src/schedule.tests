@@ -84,6 +84,24 @@ test "after a run that can't be started, only an earlier one is replaced or coun
   expect schedule.uncounted_failures() == [(runs[2].seed, Ending.exited(1))]
 }
 
+test "the tenth excuse in a place ends it, and a suspension neither adds to those nor forgets them" {
+  var schedule = Schedule.new(plan_of(99), 1, Seeds.new(1))
+  for _ in 0..9 {
+    schedule.finish(schedule.start_all()[0], :excused(:exited(1)))
+  }
+
+  suspended = schedule.start_all()[0]
+  is_going = each(true, false)
+  if is_going { schedule.suspend() }
+  schedule.end(suspended, :excused(:exited(1)), now)
+  if not is_going { schedule.suspend() }
+  expect schedule.settle(now)?.outcome is some(:interrupted)
+  expect schedule.excused() == 9 and not schedule.is_over()
+
+  schedule.finish(schedule.start_all()[0], :excused(:exited(1)))
+  expect schedule.excused() == 10 and schedule.is_over() and schedule.start() is none
+}
+
 type Code = Int where 0 <= it <= 2
 type Codes = List<Code> where it.size <= 20
 type FewJobs = Int where 1 <= it <= 6

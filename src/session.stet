@@ -20,7 +20,7 @@ const signal_lag = 200ms
 // How often a suspended replay looks whether it may go on.
 const resume_poll = 50ms
 
-// Why a run couldn't be started.
+// Why a run couldn't be started, or a place got no result.
 pub data Trouble { message: LogLine }
 
 pub Trouble is Shown {
@@ -107,7 +107,7 @@ fn carry_out(test_to_run: Test, run: Run, wait_for_stop: concurrent fn()) -> New
   :ended(run, ran)
 }
 
-// Returns once every run has ended, or at a cancel. The result is the first trouble, if any.
+// Returns once every run has ended, or at a cancel. The result is the trouble to report, if any.
 fn direct(
   test_to_run: Test,
   edit runs: Schedule,
@@ -253,7 +253,17 @@ fn take_in(
   if is_canceled() { return none }
 
   var settled = List<Finished>()
-  while runs.settle(now) is some(finished) { settled.push(finished) }
+  while runs.settle(now) is some(finished) {
+    // The counting can't get past this place, so any trouble in a later one no longer matters.
+    if finished.outcome is :excused(_) and runs.gap == finished.run.place {
+      trouble = Trouble {
+        message: "no result for run {finished.run.place + 1}, as it has been excused {schedule.max_excuses} times",
+      }
+    }
+
+    settled.push(finished)
+  }
+
   settled
 }
 
