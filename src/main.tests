@@ -542,20 +542,26 @@ fn groups_in(printed: Str) -> Map<Text, List<Text>> {
 
 // With rates of 40% and 60%, a failure multiplies the likelihood ratio by 1.5, and a pass undoes
 // that. So it reaches 1/alpha = 10 when the failures lead by 6, and beta = 1/5 when they trail
-// by 4.
-fn check_against_model(runs: [Run], budget: Int) {
+// by 4. If `has_excuse`, a run that gives up with "no route" is excused, up to ten times in a
+// place.
+fn check_against_model(runs: [Run], budget: Int, has_excuse: Bool) {
   with_tool(() => {
     for run in runs { Exec.register_once("check", script_of(run.kind)) }
     rates = "--acceptable 40% --unacceptable 60% --alpha 10% --beta 20%"
-    process = start_command("measure {rates} --budget {budget} --timeout 20s check")
+    excuse = if has_excuse { "--excuse 'no route'" } else { "" }
+    process = start_command("measure {rates} --budget {budget} --timeout 20s {excuse} check")
 
     var started = 0, passes = 0, failures = 0, groups = Map<Text, List<Text>>()
-    while -4 < failures - passes < 6 and passes + failures < budget {
+    var excused_places = List<Int>(), is_stuck = false
+    while -4 < failures - passes < 6 and passes + failures < budget and not is_stuck {
       run = runs.get(started) else Run { kind: :passes, is_suspended: false }
       started += 1
       expect becomes_true(1m, () => Exec.calls.size == started)
       if run.is_suspended {
         process.signal(:cont)
+      } else if has_excuse and run.kind is :no_route | :other_code {
+        excused_places.push(passes + failures)
+        is_stuck = excused_places.count(place => place == passes + failures) == 10
       } else if heading_of(run.kind) is some(heading) {
         failures += 1
         groups.get_or_insert(heading, []).push(seed_of_run(started - 1))
@@ -567,14 +573,26 @@ fn check_against_model(runs: [Run], budget: Int) {
     (code, verdict) = match failures - passes {
       -4 => (0, "acceptable")
       6 => (1, "unacceptable")
-      else => (3, "undecided")
+      else => if is_stuck { (2, "none") } else { (3, "undecided") }
     }
 
     expect process.wait_for_exit(1h) == code and Exec.calls.size == started
+    expect process.stderr().count("was excused") == excused_places.size
+    expect process.stderr().contains("excused 10 times") == is_stuck
     printed = process.stdout()
+    if passes + failures == 0 {
+      expect printed == ""
+      return
+    }
+
     expect printed.starts_with("Verdict: {verdict}")
     expect printed.contains("Runs: {passes + failures} counted, {passes} passed, {failures} failed")
     expect groups_in(printed) == groups
+    expect if excused_places.is_empty() {
+      not printed.contains("Excused")
+    } else {
+      printed.contains("  Excused, so not counted: {excused_places.size} run")
+    }
   })
 }
 
@@ -582,14 +600,21 @@ test "any runs end in the verdict and the groups of a plain model" (
   runs: Runs,
   budget: SmallBudget,
 ) {
-  check_against_model(runs, budget)
+  check_against_model(runs, budget, has_excuse: each(false, true))
 }
 
 test "so do runs of every kind that end at the upper boundary, with a group of many seeds" {
   kinds = Kind.all + List.filled(9, [Kind.passes, :hangs]).flat_map(pair => pair)
   suspended = Kind.all.map(kind => Run { kind, is_suspended: true })
   counted = (kinds + List.filled(9, Kind.no_route)).map(kind => Run { kind, is_suspended: false })
-  check_against_model(suspended + counted, 100)
+  check_against_model(suspended + counted, 100, has_excuse: false)
+}
+
+test "so do ten excuses in a place, with suspended runs of every kind among them" {
+  earlier = Kind.all.first_items(each(0, 6)).map(kind => Run { kind, is_suspended: false })
+  five = List.filled(5, Run { kind: :no_route, is_suspended: false })
+  suspended = Kind.all.map(kind => Run { kind, is_suspended: true })
+  check_against_model(earlier + five + suspended + five, 100, has_excuse: true)
 }
 
 test "trouble with the machine is never taken for a failure of the test" {

@@ -110,8 +110,13 @@ type FewJobs = Int where 1 <= it <= 6
 data Step { pick: u8, suspends: Bool }
 type Steps = List<Step> where it.size <= 20
 
-test "the same results give the same counts, for any jobs and any order of ending" (
+// How often each place is excused before it has its result.
+type Excuses = Int where 0 <= it <= 10
+type ExcusesByPlace = List<Excuses> where it.size <= 10
+
+test "the same results give the same counts, for any jobs, excuses and order of ending" (
   codes: Codes,
+  excuses: ExcusesByPlace,
   job_count: FewJobs,
   steps: Steps,
 ) {
@@ -122,6 +127,7 @@ test "the same results give the same counts, for any jobs and any order of endin
 
   var schedule = Schedule.new(asked, job_count, Seeds.new(1))
   var going = List<Run>(), seeds_by_place = Map<Int, Seed>(), ends = 0
+  var excused_places = List<Int>()
   while not schedule.is_over() {
     for run in schedule.start_all() {
       expect run.job_number <= job_count and run.place < asked.budget
@@ -134,16 +140,21 @@ test "the same results give the same counts, for any jobs and any order of endin
     ends += 1
     if step.suspends { schedule.suspend() }
     run = going.remove(Int(step.pick) % going.size)
-    schedule.finish(run, outcomes[run.place])
+    is_excused = excused_places.count(place => place == run.place) < (excuses.get(run.place) else 0)
+    schedule.end(run, if is_excused { :excused(:exited(1)) } else { outcomes[run.place] }, now)
+    settled = schedule.settle(now) else panic("it's due")
+    expect settled.run == run
+    if settled.outcome is :excused(_) { excused_places.push(run.place) }
   }
 
   var plain = Tally.new(asked)
-  while plain.sprt.verdict() is none {
+  while plain.sprt.verdict() is none and excuses.get(plain.runs()) != 10 {
     seed = seeds_by_place.get(plain.runs()) else panic("a counted run was started")
     plain.record(seed, outcomes[plain.runs()])
   }
 
   expect schedule.counted.sprt.failed == plain.sprt.failed
   expect schedule.counted.groups.entry_list() == plain.groups.entry_list()
+  expect schedule.excused() == excused_places.size
   expect schedule.start() is none
 }
