@@ -101,10 +101,16 @@ fn measure(options: Measure, resumes: SignalQueue) -> u8 {
       and runs.job_count() == options.jobs
   }
 
-  // There's one series of runs, with the user's arguments and time limit, and no run outside it.
+  // There's one series of runs, with the user's arguments, time limit and excuse, and no run
+  // outside it.
   claim session.repeat.calls.size == 1
   claim before session.repeat(test_to_run, _, _) {
-    test_to_run.arguments == options.arguments.texts() and test_to_run.timeout == options.timeout
+    test_to_run.arguments == options.arguments.texts()
+      and test_to_run.timeout == options.timeout
+      and match options.excuse {
+        some(given) => test_to_run.excuse == system.raw_name_bytes(given.text())
+        none => test_to_run.excuse is none
+      }
   }
 
   claim never uses runner.run_once except [session.repeat]

@@ -89,6 +89,16 @@ pub fn run_once(
       and if status is :timed_out | :needs_terminal { result is :failed(_) }
   }
 
+  // Only a run that gave up is excused, and only by the test's own excuse.
+  claim before outcome_of(_, _, _, excuse) { excuse == test_to_run.excuse }
+  claim if succeeds and result is :excused(_) {
+    test_to_run.excuse is not none
+      and last run_in_fresh_folder returned (status, _)
+      and status is :exited(_) | :killed(_)
+  }
+
+  claim if succeeds { last outcome_of returned found and identical(found, result) }
+
   var tail = List<u8>()
   (status, folder) = run_in_fresh_folder(test_to_run, seed, job_number, wait_for_stop, chunk => {
     on_output(chunk)
@@ -128,6 +138,9 @@ fn outcome_of(status: exec.ExitStatus, output: [u8], folder: Str, excuse: List<u
       succeeds and result is :failed(_)
     }
   }
+
+  // However it ended, a run whose output doesn't have the text isn't excused.
+  claim if succeeds and result is :excused(_) { excuse is some(text) and output.contains(text) }
 
   ending: Ending = match status {
     :exited(0) => return :passed

@@ -61,6 +61,12 @@ pub type Schedule {
     every second in 0..first { job.place() is none or job.place() != @jobs[second].place() }
   }
 
+  // No place is excused more than ten times, as it's in no job's hands after that.
+  claim every place, times in @excuses { place < @outlook.results.size and times <= 10 }
+  claim every job in @jobs {
+    if job.place() is some(place) { @excuses_in(place) < 10 }
+  }
+
   // Nothing moves the boundaries or the budget, or adds a job.
   claim every method {
     @counted.sprt.weights == old @counted.sprt.weights
@@ -80,6 +86,8 @@ spec fn Job.place(self) -> Size? {
 spec fn Job.is_failure(self) -> Bool? {
   if self is :ended(finished, _) { finished.outcome.is_failure() } else { none }
 }
+
+spec fn Schedule.excuses_in(self, place: Size) -> Int { @excuses.get(place) else 0 }
 
 spec fn Schedule.keeps_other_jobs(self, before: Schedule, job_number: Int) -> Bool {
   every index, job in @jobs {
@@ -260,6 +268,29 @@ pub fn Schedule.settle(edit self, now: MonotonicTime) -> Finished? {
   }
 
   claim every place, _ in old @waiting { place < @counted.runs() or @waiting.has(place) }
+
+  // An excused run adds one to its own place's excuses, and no other run adds any.
+  claim every place: Size {
+    @excuses_in(place) - (old self).excuses_in(place)
+      == if result is some(finished)
+          and finished.outcome is :excused(_)
+          and finished.run.place == place {
+            1
+          } else {
+            0
+          }
+  }
+
+  // Its job then keeps the place for a fresh run, except after the tenth, which leaves a gap.
+  claim if result is some(finished) and finished.outcome is :excused(_) {
+    if @excuses_in(finished.run.place) < 10 {
+      @gap == old @gap and any job in @jobs { job == :replacing(finished.run.place) }
+    } else {
+      @gap == min(finished.run.place, old @gap else finished.run.place)
+    }
+  } else {
+    @gap == old @gap
+  }
 
   // Neither a seed nor a result changes on the way.
   claim every place, kept in @waiting {
