@@ -103,3 +103,109 @@ I saw each of these. All but the first and the last are named in README.md or NO
 - **A test that kills its parent leaves its processes running,** even after flaky has exited.
 - **Ctrl-C loses the report of `flaky measure … 2>&1 | tee log`,** since it ends `tee` too. That's a
   closed pipe and no bug, but rule 8 promises a report, and README.md doesn't warn of it.
+
+## 2027-01-07, at de59d02
+
+The code is the same as in the review above, so its two bugs stand. I looked elsewhere, with the built
+program:
+- What a run inherits, against a plain run, with a terminal and without: variables, limits, descriptors,
+  its process group, and signals that were ignored or blocked.
+- Odd paths for the program, `--in`, `PATH` and `TMPDIR`: relative, through links, and not in UTF-8.
+- Odd rates and time limits, and arguments that look like flaky's own options.
+- Runs that close their output, stop themselves, signal their parent, wait for an orphan, or leave a
+  daemon on their port. Also runs that print without end, among healthy ones on 16 jobs.
+- The program removed during a measurement, a restart after SIGKILL, and 149,786 runs (105 s, 13 MB).
+- Failures from Java, Rust, Python's unittest, Node, AddressSanitizer, and Go's panics and timeouts.
+
+I didn't try mounts, slow or full disks, or another user's files. I found two more bugs.
+
+### Bug 3: flaky makes a steady test flaky, as the length of its folder's name is random
+
+Build this with `go test -c -o s.test`. Keep the test's name, since its length matters.
+
+    package s
+    import ("net"; "testing")
+    func TestServerAnswersPingsOverItsUnixSocket(t *testing.T) {
+        l, err := net.Listen("unix", t.TempDir()+"/server.sock")
+        if err != nil { t.Fatal(err) }
+        l.Close()
+    }
+
+Then run, with `TMPDIR` unset:
+
+    flaky measure --acceptable 1% --unacceptable 5% --budget 500 ./s.test
+
+**The right answer** is acceptable. The test passed 1,000 times in 1,000 by itself, and as often with a
+fresh `TMPDIR` from `mktemp -d` for each run. No owner would want flaky to cause the flakiness that it
+reports.
+
+**What it did:** it said unacceptable in 10 measurements of 10. In a longer one, 311 runs of 1,000
+failed. `replay` of one failure's seed passed 12 times and failed 8.
+
+    Verdict: unacceptable
+    Runs: 10 counted, 7 passed, 3 failed (30%)
+    Failure 1: exit code 1, in 3 runs
+      | s_test.go:5: listen unix $FLAKY_DIR/TestServerAnswersPingsOverItsUnixSocket1792569411/001/server.sock: bind: invalid argument
+
+A socket's path can have 107 bytes. `FLAKY_DIR` had from 38 to 42 in 998 runs, where `mktemp -d` gives 19.
+So a test fails by chance if its path is within a few bytes of the limit, and always if it's a little
+longer. A Python test with a fixed path below `TMPDIR` failed 188 runs of 200. The report hides the
+length, as it prints `$FLAKY_DIR`.
+
+### Bug 4: a stack trace of a dozen frames hides the failure, and merges different ones
+
+Compile this with `javac Shop.java`. A failure prints only about 15 lines, and the first names it.
+
+    import java.util.List;
+    public class Shop {
+      static void check(int n) {
+        if (n == 0) throw new AssertionError("cart total is wrong");
+        if (n == 1) throw new IllegalStateException("login was refused");
+      }
+      public static void main(String[] args) {
+        int seed = Integer.parseInt(System.getenv("FLAKY_SEED"));
+        List.of(List.of(seed)).stream().flatMap(List::stream).map(s -> s % 4).forEach(Shop::check);
+      }
+    }
+
+Then run:
+
+    flaky measure --acceptable 30% --unacceptable 40% --budget 20 --in . java Shop
+
+**The right answer** has two groups, each with its exception. SPEC.md asks for "the distinct ways that the
+test failed". NOTES.md allows 12 complaints, but these two differ in their type, message and line, and no
+owner would call them the same. Unlike bug 2, this needs no passing test and no verbose output.
+
+**What it did:** it gave one group, which shows neither exception. Seed 263983828 has the wrong total,
+and 2041511097 the refused login. The verdict isn't affected.
+
+    Failure 1: exit code 1, in 7 runs
+      | at java.base/java.util.stream.ForEachOps$ForEachOp$OfRef.accept(ForEachOps.java:183)
+      … ten more frames of java.base …
+      | at Shop.main(Shop.java:9)
+      Seeds: 2041511097 378826509 263983828 …
+
+Go's timeouts go wrong too. I left an `httptest` server with one connection open, and let either of two
+tests hang under `-test.timeout 300ms`. The 18 failures fell into five groups, of which two mixed both
+tests. None said "timed out" or named a test.
+
+### For the owner to decide
+
+I saw each of these. The last four follow from rules in README.md or NOTES.md, which don't warn of them.
+
+- **A test behind `setsid` always passes.** A script that ends with `exec setsid sh -c 'exit 1'` exits with
+  1 when a script calls it, as in CI. flaky called it acceptable, 73 of 73. A run leads its own process
+  group, as at a shell's prompt, so `setsid` doesn't wait. Python's `os.setsid()` fails in a run too.
+- **A run doesn't get the descriptors above 2.** A test that writes to `3>log` was called unacceptable,
+  and an argument such as `<(…)` names no file.
+- **Go ignores a go.mod in the run's folder,** since that's also `TMPDIR`. So a healthy
+  `sh -c 'cp -r /project/. . && go test -count=1 .'` was unacceptable, with "go.mod file not found".
+- **The shell's `${seed}` is replaced too, with no way to escape it.** With seed 959895545,
+  `sh -c 'for seed in 1 2 3; do echo "${seed}"; done'` printed 59895545 three times.
+- **One taken port can end a measurement on several jobs.** With `--jobs 8`, `--excuse`, and a nuisance
+  only for `FLAKY_JOB` 3, all ten tries of the place went to job 3. It stopped at 2 runs, with no verdict.
+- **A Rust panic's message is left out** unless it has a word such as "error", as it's on a line of its
+  own. "cart total is wrong" and "login was refused", from one helper, were one group that showed neither.
+
+A random word in the complaint also costs time, as NOTES.md allows. Each failure is then a new group and
+waits 200 ms, so 600 quick runs with 241 failures took 50 s, of which about 2 were work.
