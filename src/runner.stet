@@ -60,8 +60,11 @@ pub fn run_once(
     timeout == test_to_run.timeout and stop.signal == :term and stop.grace == 2s
   }
 
-  // It asks for everything that the test started to be ended with it.
-  claim before exec.run_streaming(_, options, _, _, _, _) { options.group is :tree(_) }
+  // It asks for everything that the test started to be ended with it, once that has had half a
+  // second to finish, or a tenth of the time limit if that's less.
+  claim before exec.run_streaming(_, options, timeout, _, _, _) {
+    options.group is :tree(wait) and wait == if timeout >= 5s { 500ms } else { timeout / 10 }
+  }
 
   // The test has the user's rights, so it may use sudo.
   claim before exec.run_streaming(_, options, _, _, _, _) { options.inherits }
