@@ -85,7 +85,10 @@ be caught and folders too large to remove in time, to rule 12.
   place's ten nor starts them again.
 - Each excused run goes to standard error at once, with its place and its seed. The report gives only
   their number, which includes any after the last counted run.
-- A run that exits with 0 passes even if it left processes running.
+- A run that exits with 0 passes even if it left processes running. They get half a second to finish, or
+  a tenth of the time limit if that's less, and what they print meanwhile is the run's output.
+- A run is still going during that wait. So it has hung if its time limit comes then, and an interruption
+  or a verdict stops it with no result.
 - After SIGKILL there's no report. The run's processes end, but its folder stays.
   So does anything that can't be removed, or not within 20 s of an interruption, with a message.
 - Folders that a run has locked are unlocked, so that they can be removed. A disk that it left mounted

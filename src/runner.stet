@@ -42,6 +42,9 @@ pub CannotStart is Shown {
 // How long a run has to clean up, between SIGTERM and SIGKILL.
 const grace = 2s
 
+// How long what a test left running has to finish, such as a helper that's logging its last lines.
+fn time_for_leftovers(timeout: Duration) -> Duration { min(500ms, timeout / 10) }
+
 // A test may print without end, so only this much is searched for clues and for the excuse.
 const kept_output_bytes = 1 << 20
 
@@ -184,8 +187,8 @@ fn run_in_fresh_folder(
     options = exec.Start {
       error: :same_as_output,
       folder: test_to_run.start_in else fresh,
-      // When the test ends, so does everything that it started, even in another session.
-      group: :tree(0s),
+      // Soon after the test ends, so does everything that it started, even in another session.
+      group: :tree(time_for_leftovers(test_to_run.timeout)),
       env: [
         exec.Variable { name: "FLAKY_SEED", value: "{seed}" },
         exec.Variable { name: "FLAKY_DIR", value: folder },

@@ -2,6 +2,7 @@
 """Whatever a test leaves running gets its time to finish and no more, and changes no result."""
 import itertools
 import os
+import re
 import subprocess
 import time
 from pathlib import Path
@@ -17,7 +18,7 @@ WAYS = [
     "setsid sh -c '{}' &",
     "sh -c '{}' >&2 &",
     "sh -c '{}' | cat | cat &",
-    "exec 3> >(cat; sh -c '{}')",
+    "exec 3> >(cat; sh -c '{}'); exec 3>&-",
     "exec > >(tee log); sh -c '{}' &",
 ]
 
@@ -43,7 +44,9 @@ def flaky(*arguments):
 
 def replay(script, timeout="5m"):
     ran = flaky("replay", "--seed", "1", "--timeout", timeout, "bash", "-c", script)
-    return ran.stdout, ran.stderr
+
+    # Only a development build, which the scripts get, has Stet's own note on killed leftovers.
+    return ran.stdout, re.sub(r"^Exec: a child started with group: :tree exited.*\n", "", ran.stderr)
 
 
 # What's printed meanwhile is kept, the folder is still there, and the helper's exit code is ignored.
