@@ -1,5 +1,6 @@
 import clock { FakeRandom }
 import exec { FakeExec, FakeStreams, Script, Scripts }
+import file_details
 import system { Disks, FakeDisk, FakeEnv }
 import unix { FakeProcess }
 
@@ -82,6 +83,51 @@ test "each run gets its seed, its job number, and a folder of its own that's rem
   expect Exec.start_settings[0].env[3].value == "3"
   expect Exec.start_settings[0].folder?.display() != Exec.start_settings[1].folder?.display()
   expect io.list_names("/tmp") == ["other"]
+}
+
+// Values of TMPDIR, each with the folder that `mktemp -d` would put its own in.
+table Temp       | value: Str?      | parent: Str {
+  unset          | none             | "/tmp/"
+  empty          | ""               | "/tmp/"
+  root           | "/"              | "/"
+  plain          | "/var/job/temp"  | "/var/job/temp/"
+  slashes        | "/var/job/temp/" | "/var/job/temp/"
+  link_to_longer | "/t"             | "/t/"
+  link_and_slash | "/t//"           | "/t/"
+  link_to_short  | "/var/job/link"  | "/var/job/link/"
+}
+
+// Makes some runs, and returns the path that each was given.
+fn folders_in(temp: Temp, entropy: u64) -> List<Text> {
+  io.make_folders("/var/job/temp")
+  file_details.make_symlink("/var/job/temp", "/t")
+  file_details.make_symlink("/tmp", "/var/job/link")
+  if temp.value is some(value) { Env.vars["TMPDIR"] = value }
+  Random.seed = entropy
+  for _ in 0..8 { expect outcome_with(Script {}) == "passed" }
+  expect Exec.start_settings.all(start => start.env[1].value == start.env[2].value)
+  Exec.start_settings.map(start => start.env[1].value)
+}
+
+test "every run's path is new, equally long, and no longer than one from mktemp" (
+  temp: Temp,
+  entropy: u64,
+) {
+  folders = folders_in(temp, entropy)
+  expect Set.of(folders).size == folders.size
+  expect folders.all(folder => folder.size == folders[0].size and folder.starts_with("/"))
+  expect folders[0].size <= "{temp.parent}tmp.XXXXXXXXXX".size
+}
+
+test "a folder's name splits no group, wherever it's printed" (entropy: u64) {
+  form =
+    each("error: no NAME", "error: no /x/NAME/db", "error: db_NAME_1", "NAME超时", "in NAME\nbye")
+  symptoms = folders_in(:unset, entropy).map(folder => {
+    name = folder.trim_prefix("/tmp/")
+    clues.diagnose(:hung, form.replace("NAME", name), folder).symptom
+  })
+
+  expect Set.of(symptoms).size == 1
 }
 
 test "a test that can't start is neither a pass nor a failure" {
