@@ -91,6 +91,8 @@ be caught and folders too large to remove in time, to rule 12.
   or a verdict stops it with no result.
 - After SIGKILL there's no report. The run's processes end, but its folder stays.
   So does anything that can't be removed, or not within 20 s of an interruption, with a message.
+- A run's folder is named "tmp" and 11 random digits. Its path has links resolved, unless that would make
+  it longer. It's always absolute, so with a relative `TMPDIR` it's longer than one from `mktemp -d`.
 - Folders that a run has locked are unlocked, so that they can be removed. A disk that it left mounted
   is left alone, but in a bind mount from the same disk, the owner may regain access to locked folders.
 - In `replay`, the time that a run waits for its output to be read counts toward its limit. If it then

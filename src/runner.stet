@@ -183,18 +183,23 @@ fn run_in_fresh_folder(
 
   // A removal that blocked would leave other runs' output unread, while their time ran out.
   scratch.with_folder(may_block: test_to_run.runs_alone, fresh => {
-    folder = io.real_path(fresh)
+    folder = scratch.short_path(fresh)
+    var env: List<exec.Variable> = [
+      exec.Variable { name: "FLAKY_SEED", value: "{seed}" },
+      exec.Variable { name: "FLAKY_DIR", value: folder },
+      exec.Variable { name: "TMPDIR", value: folder },
+      exec.Variable { name: "FLAKY_JOB", value: "{job_number}" },
+    ]
+
+    // A run that starts there knows it by the same path.
+    if test_to_run.start_in is none { env.push(exec.Variable { name: "PWD", value: folder }) }
+
     options = exec.Start {
       error: :same_as_output,
       folder: test_to_run.start_in else fresh,
       // Soon after the test ends, so does everything that it started, even in another session.
       group: :tree(time_for_leftovers(test_to_run.timeout)),
-      env: [
-        exec.Variable { name: "FLAKY_SEED", value: "{seed}" },
-        exec.Variable { name: "FLAKY_DIR", value: folder },
-        exec.Variable { name: "TMPDIR", value: folder },
-        exec.Variable { name: "FLAKY_JOB", value: "{job_number}" },
-      ],
+      env,
     }
 
     stop = exec.StopOptions { grace }

@@ -2,6 +2,7 @@
 import cores
 import file_details
 import io
+import system
 import tasks
 
 // After a cancel, the removal gets this long. That leaves time to report before main gives up.
@@ -13,34 +14,60 @@ const descriptor_tries = 200
 
 const owner_rights = 0o700
 
+// A socket's path is limited, so a name has a fixed length, that of one from `mktemp -d`. It's
+// "tmp" and 11 digits, since digits never split a group of failures or spell a complaint.
+const lowest_number = 10_000_000_000
+
 // Calls `f` with an empty private folder, and then removes it, even after a cancel. Unless
 // `may_block`, other tasks go on during the removal, which makes a quick run about an eighth
 // slower.
 pub fn with_folder<T: Owned, E>(may_block: Bool = true, f: fn(Path) -> T fails E | io.Error) -> T {
-  io.with_temp_folder(folder => {
-    result = f(folder) catch e {
-      remove(folder, may_block)
-      fail e
-    }
-
+  folder = make_folder()
+  result = f(folder) catch e {
     remove(folder, may_block)
-    result
-  })
+    fail e
+  }
+
+  remove(folder, may_block)
+  result
 }
 
-// `with_temp_folder` would give up 5 s after a cancel, which isn't enough for a large folder.
-fn remove(path: Path, may_block: Bool) {
-  try_to_remove(path, may_block)
-  if tasks.is_canceled() {
-    tasks.uncanceled(time_after_cancel, () => try_to_remove(path, may_block))
+// Returns an absolute path for the folder. Links are resolved, unless that would make it longer.
+pub fn short_path(folder: Path) -> Text {
+  real = io.real_path(folder)
+  if not folder.display().starts_with("/") { return real }
+
+  given = "/" + folder.display().split('/').filter(name => name != "").join("/")
+  is_shorter = system.raw_name_bytes(given).size < system.raw_name_bytes(real).size
+  if is_shorter { given } else { real }
+}
+
+fn make_folder() -> Path {
+  parent = io.temp_folder()
+  loop {
+    folder: Path = "{parent}/tmp{lowest_number + Random.below(9 * lowest_number)}"
+    file_details.make_folder(folder, owner_rights, durable: false) catch e {
+      if e.reason is :exists { continue }
+      fail io.error(parent, e.reason)
+    }
+
+    return folder
   }
 }
 
-// If this fails, so does `with_temp_folder`'s own removal, which says what was left.
-fn try_to_remove(path: Path, may_block: Bool) {
+fn remove(path: Path, may_block: Bool) {
+  is_gone = try_to_remove(path, may_block)
+    or (tasks.is_canceled()
+      and tasks.uncanceled(time_after_cancel, () => try_to_remove(path, may_block)))
+
+  if not is_gone { Log.line("couldn't remove the scratch folder {path}") }
+}
+
+// Returns whether it's gone.
+fn try_to_remove(path: Path, may_block: Bool) -> Bool {
   if may_block {
-    remove_even_if_locked(path) catch _ {}
-    return
+    remove_even_if_locked(path) catch _ { return false }
+    return true
   }
 
   // Other runs may have every descriptor for now. Once one can't start, no more take any.
@@ -49,16 +76,20 @@ fn try_to_remove(path: Path, may_block: Bool) {
       if e is io.Error { reason: :too_many, .. } and tasks.sleep(descriptor_poll) is :woke {
         continue
       }
+
+      return false
     }
 
-    return
+    return true
   }
+
+  false
 }
 
 fn remove_even_if_locked(path: Path) {
   // The run may have removed its folder, or put something else in its place.
   details = file_details.metadata(path, follow: false) else return
-  if details.kind != :folder { return }
+  if details.kind != :folder { fail io.error(path, :not_folder) }
 
   io.remove_tree(path, durable: false) catch _ {
     unlock(path, details.device)

@@ -15,6 +15,19 @@ with Env = FakeEnv { vars: Map(), arguments: [] },
 
 fn mode_of(path: Path) -> Int? { file_details.metadata(path, follow: false)?.mode }
 
+test "a name that's taken is passed over, and what has it is left alone" {
+  seed = Random.seed
+  taken = with_folder(folder => copy folder)
+  io.make_folders("{taken}/theirs")
+  Random.seed = seed
+  with_folder(folder => {
+    expect folder.display() != taken.display()
+    expect io.list_names(folder).is_empty() and mode_of(folder) == 0o700
+  })
+
+  expect io.list_names(taken) == ["theirs"]
+}
+
 test "a disk that a run left mounted in its folder keeps its permissions" {
   mounted = with_folder(folder => {
     path: Path = "{folder}/mounted"
