@@ -155,6 +155,8 @@ test "a wrong command line runs nothing" {
     ("--acceptable 1% --unacceptable 5% --budget 9 --jobs 257", "--jobs"),
     ("--acceptable 1% --unacceptable 5% --budget 9 --jobs 1.5", "--jobs"),
     ("--acceptable 1% --unacceptable 5% --budget 9 --excuse ''", "--excuse"),
+    ("--acceptable 1% --unacceptable 5% --budget 9 --excuse '' --excuse busy", "--excuse"),
+    ("--acceptable 1% --unacceptable 5% --budget 9 --excuse busy --excuse ''", "--excuse"),
   )
 
   with_tool(() => {
@@ -942,6 +944,13 @@ test "an excused run is noted as it ends, and a fresh one takes its place within
     expect process.stderr()
       == "{first}flaky: run 3 was excused, with seed {seed_of_run(3)}: exit code 3\n"
     expect Exec.calls.size == 7 and Set.of(List.filled_by(7, index => seed_of_run(index))).size == 7
+  })
+}
+
+test "a second excuse doesn't replace the first" {
+  with_tool(() => {
+    Exec.register_once("check", Script { steps: [:stdout("first\n")], code: 1 })
+    expect run_command("{strict} --excuse first --excuse second check").exit_code == 0
   })
 }
 

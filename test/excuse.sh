@@ -66,6 +66,23 @@ expect_text out 'Runs: 2 counted, 2 passed, 0 failed'
 expect_text out '  Excused, so not counted: 10 runs.'
 expect_text err 'excused 10 times'
 
+# Any of several texts excuses a run, and a place has ten excuses in all.
+expect_exit 0 excusing "$busy" --excuse 'connection refused' --budget 5 sh -c '
+  echo >> n
+  case $(wc -l < n) in
+    2) echo "address already in use"; exit 1 ;;
+    4) echo "connection refused"; exit 1 ;;
+    6) echo "connection refused, address already in use"; exit 1 ;;
+  esac'
+expect_acceptable '  Excused, so not counted: 3 runs.'
+expect_text err 'run 2 was excused, with seed'
+expect_exit 2 excusing "$busy" --excuse 'connection refused' --budget 5 sh -c '
+  echo >> n; n=$(wc -l < n); [ $n -gt 2 ] || exit 0
+  if [ $((n % 2)) = 0 ]; then echo "address already in use"; else echo "connection refused"; fi; exit 1'
+expect_text out 'Runs: 2 counted, 2 passed, 0 failed'
+expect_text out '  Excused, so not counted: 10 runs.'
+expect_text err 'excused 10 times'
+
 expect_exit 2 excusing '' --budget 5 true
 expect_text err '--excuse'
 [ ! -s out ] || fail "an empty excuse got a report: $(cat out)"
