@@ -954,6 +954,30 @@ test "a second excuse doesn't replace the first" {
   })
 }
 
+table Nuisance | text: Str {
+  port         | "in use"
+  refused      | "refused, or reset"
+  dashes       | "--- FAIL: TestPort"
+  like_option  | "--excuse"
+}
+
+type Nuisances = List<Nuisance> where it.size <= 5
+
+test "a run is excused exactly if it printed one of the texts, however many were given" (
+  given: Nuisances,
+  printed: Nuisances,
+) {
+  options = given.map(nuisance => "--excuse {shlex.quote(nuisance.text)}").join(" ")
+  output = printed.map(nuisance => "{nuisance.text}\n").join("") + "refused"
+  with_tool(() => {
+    Exec.register_once("check", Script { steps: [:stdout(output)], code: 1 })
+    ran = run_command("measure --acceptable 0 --unacceptable 99% --budget 1 {options} check")
+    is_excused = given.any(nuisance => printed.has(nuisance))
+    expect ran.exit_code == if is_excused { 0 } else { 1 }
+    expect ran.stdout.contains("Excused, so not counted: 1 run.") == is_excused
+  })
+}
+
 test "an excuse may begin with a dash" {
   with_tool(() => {
     Exec.register_once("check", Script { steps: [:stdout("--- FAIL: TestPort\n")], code: 1 })
