@@ -22,7 +22,7 @@ None.
 11. No more than `--jobs` runs are going at once, and no two of those share a job number.
 12. However a measurement ends, short of SIGKILL, every run that it started is cleared up.
 13. An excused run changes no verdict, group or streak.
-14. A run that didn't print the text of `--excuse` is never excused. Without that option, none is.
+14. A run that printed none of my `--excuse` texts is never excused. Without that option, none is.
 
 README.md's limits give four exceptions that the owner has accepted: a test that opens the terminal by
 its own name, to rules 7 and 9; a disk that stops answering, to rules 8 and 12; and signals that can't
@@ -74,13 +74,13 @@ be caught and folders too large to remove in time, to rule 12.
   are reported. One of those that was suspended is still replaced. If they bring a verdict it stands,
   and otherwise the exit code is 2.
 - A run that exits with a code other than 0, or is killed by a signal, is excused if the text of
-  `--excuse` is in the last MiB of its output. One that hangs hasn't given up, so rule 3 holds for it.
-- That text is compared byte for byte with standard output and standard error, joined in the order that
+  any `--excuse` is in the last MiB of its output. One that hangs hasn't given up, so rule 3 holds for it.
+- Each text is compared byte for byte with standard output and standard error, joined in the order that
   they were written. Color codes aren't taken out. It may begin with a dash, and can't be empty.
 - An excused run uses none of the budget. A fresh one takes its place in the order, if that place can
   still be counted.
-- A place in which ten runs were excused is treated as a test that can't be started. So if no run was
-  counted or failed, there's only the message, and no report.
+- A place in which ten runs were excused, by whichever texts, is treated as a test that can't be started.
+  So if no run was counted or failed, there's only the message, and no report.
 - A run that's interrupted or suspended isn't excused, whatever it printed. It neither adds to its
   place's ten nor starts them again.
 - Each excused run goes to standard error at once, with its place and its seed. The report gives only

@@ -32,13 +32,13 @@ data Measure {
   beta: Risk = rate.percent(5),               // the risk of accepting an unacceptable test
   jobs: JobNumber = 1,                        // the most runs going at once
   timeout: Timeout = runner.default_timeout,  // a run that takes longer has hung
-  excuse: cli.AnyText?,                       // replace a run that gives up with this in its output
+  excuses: List<cli.AnyText>,                 // replace a run that gives up after printing this
   start_in: cli.File?,                        // start each run here, and not in its empty folder
   program: cli.Setting,
   arguments: cli.Rest,
 }
   where acceptable.is_below(unacceptable), "--acceptable has to be below --unacceptable",
-    excuse?.text() != "", "--excuse can't be empty"
+    excuses.all(given => given.text() != ""), "--excuse can't be empty"
 
 Measure is cli.Cli {
   acceptable as "--acceptable RATE"
@@ -48,7 +48,7 @@ Measure is cli.Cli {
   beta as "--beta RATE"
   jobs as "--jobs N"
   timeout as "--timeout DURATION"
-  excuse as "--excuse TEXT"
+  excuses as "--excuse TEXT"
   start_in as "--in FOLDER"
   program as "PROGRAM"
   arguments as "ARGUMENT"
@@ -101,16 +101,13 @@ fn measure(options: Measure, resumes: SignalQueue) -> u8 {
       and runs.job_count() == options.jobs
   }
 
-  // There's one series of runs, with the user's arguments, time limit and excuse, and no run
+  // There's one series of runs, with the user's arguments, time limit and excuses, and no run
   // outside it.
   claim session.repeat.calls.size == 1
   claim before session.repeat(test_to_run, _, _) {
     test_to_run.arguments == options.arguments.texts()
       and test_to_run.timeout == options.timeout
-      and match options.excuse {
-        some(given) => test_to_run.excuse == system.raw_name_bytes(given.text())
-        none => test_to_run.excuse is none
-      }
+      and test_to_run.excuses == options.excuses.map(given => system.raw_name_bytes(given.text()))
   }
 
   claim never uses runner.run_once except [session.repeat]
@@ -142,7 +139,7 @@ fn measure(options: Measure, resumes: SignalQueue) -> u8 {
     start_in: options.start_in?.path(),
     timeout: options.timeout,
     runs_alone: options.jobs == 1,
-    excuse: options.excuse.map(given => system.raw_name_bytes(given.text())),
+    excuses: options.excuses.map(given => system.raw_name_bytes(given.text())),
   }
 
   var runs = Schedule.new(asked, options.jobs, Seeds.new(Random.below(Int.max_value())))

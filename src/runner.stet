@@ -15,7 +15,8 @@ pub data Test {
   start_in: Path?,  // With none, a run starts in its fresh folder.
   timeout: Duration,
   runs_alone: Bool = true,
-  excuse: List<u8>? = none,  // A run that gives up with this in its output hasn't failed.
+  // A run that gives up with one of these in its output hasn't failed.
+  excuses: List<List<u8>> = [],
 }
 
 pub const default_timeout = 5m
@@ -45,7 +46,7 @@ const grace = 2s
 // How long what a test left running has to finish, such as a helper that's logging its last lines.
 fn time_for_leftovers(timeout: Duration) -> Duration { min(500ms, timeout / 10) }
 
-// A test may print without end, so only this much is searched for clues and for the excuse.
+// A test may print without end, so only this much is searched for clues and for excuses.
 const kept_output_bytes = 1 << 20
 
 // If `wait_for_stop` returns, the run is interrupted as by a cancel, but its cleanup isn't.
@@ -95,10 +96,10 @@ pub fn run_once(
       and if status is :timed_out | :needs_terminal { result is :failed(_) }
   }
 
-  // Only a run that gave up is excused, and only by the test's own excuse.
-  claim before outcome_of(_, _, _, excuse) { excuse == test_to_run.excuse }
+  // Only a run that gave up is excused, and only by the test's own excuses.
+  claim before outcome_of(_, _, _, excuses) { excuses == test_to_run.excuses }
   claim if succeeds and result is :excused(_) {
-    test_to_run.excuse is not none
+    not test_to_run.excuses.is_empty()
       and last run_in_fresh_folder returned (status, _)
       and status is :exited(_) | :killed(_)
   }
@@ -112,7 +113,7 @@ pub fn run_once(
     if tail.size > 2 * kept_output_bytes { tail.remove_range(0, kept_output_bytes / 2) }
   })
 
-  outcome_of(status, tail, folder, test_to_run.excuse) catch e {
+  outcome_of(status, tail, folder, test_to_run.excuses) catch e {
     fail CannotStart {
       program: copy Str(test_to_run.program),
       folder: test_to_run.start_in?.display(),
@@ -130,23 +131,23 @@ fn last_lines(output: [u8]) -> [u8] {
 
 data NotStarted { reason: system.FsError? }
 
-fn outcome_of(status: exec.ExitStatus, output: [u8], folder: Str, excuse: List<u8>?) -> Outcome {
+fn outcome_of(status: exec.ExitStatus, output: [u8], folder: Str, excuses: [List<u8>]) -> Outcome {
   // Only exit code 0 passes, and a hang is a failure.
   claim (succeeds and result is :passed) == (status is :exited(0))
   claim if status is :timed_out | :needs_terminal { succeeds and result is :failed(_) }
   claim if status is :canceled { succeeds and result is :interrupted }
 
-  // A run that gives up is excused if the text is in the last MiB of its output, and fails if not.
+  // A run that gives up is excused if any text is in the last MiB of its output, and fails if not.
   claim if status is :killed(_) or (status is :exited(code) and code != 0) {
-    if excuse is some(text) and output.last_items(1_048_576).contains(text) {
+    if excuses.any(text => output.last_items(1_048_576).contains(text)) {
       succeeds and result is :excused(_)
     } else {
       succeeds and result is :failed(_)
     }
   }
 
-  // However it ended, a run whose output doesn't have the text isn't excused.
-  claim if succeeds and result is :excused(_) { excuse is some(text) and output.contains(text) }
+  // However it ended, a run whose output has none of the texts isn't excused.
+  claim if succeeds and result is :excused(_) { excuses.any(text => output.contains(text)) }
 
   ending: Ending = match status {
     :exited(0) => return :passed
@@ -160,7 +161,7 @@ fn outcome_of(status: exec.ExitStatus, output: [u8], folder: Str, excuse: List<u
     :too_large => panic("the output has no limit")
   }
 
-  has_excuse = excuse is some(text) and output.last_items(kept_output_bytes).contains(text)
+  has_excuse = excuses.any(text => output.last_items(kept_output_bytes).contains(text))
   if has_excuse and ending is not :hung { return :excused(ending) }
 
   // A long output takes a tenth of a second, and other runs mustn't time out behind many of those.

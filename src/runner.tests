@@ -23,7 +23,7 @@ fn run_check(excuse: Str? = none) -> Outcome {
     arguments: ["--seed=\{seed}"],
     start_in: none,
     timeout: 1m,
-    excuse: excuse.map(text => copy text.bytes),
+    excuses: if excuse is some(text) { [copy text.bytes] } else { [] },
   }
 
   run_once(check, 7, 3, () => { _ = tasks.sleep(forever) }, _ => {})
