@@ -1081,3 +1081,48 @@ test "if several places use up their excuses, the message names the earliest" {
     expect process.stderr().contains("no result for run 2, ")
   })
 }
+
+// Measures two runs that print these lines and exit with 1. Returns the report's groups, with the
+// runs' seeds as 1 and 2.
+fn groups_after(first: [Text], second: [Text]) -> List<Text> {
+  for lines in [first, second] {
+    Exec.register_once("check", Script { steps: [:stdout(lines.join("\n") + "\n")], code: 1 })
+  }
+
+  run_command("measure --acceptable 40% --unacceptable 60% --budget 2 check").stdout
+    .replace(seed_of_run(0), "1")
+    .replace(seed_of_run(1), "2")
+    .split_text("\n\n")
+    .filter_map(paragraph => paragraph.strip_prefix("Failure ").map(group => copy group))
+}
+
+fn frames(count: Int) -> List<Text> {
+  List.filled_by(count, index => "at Shop.step(Shop.java:{index + 1})")
+}
+
+test "two exceptions above the same long trace are two groups, each with its exception" {
+  cart: List<Text> = ["java.lang.AssertionError: cart total is wrong"]
+  login: List<Text> = ["java.lang.IllegalStateException: login was refused"]
+  trace = frames(14).map(frame => "\t{frame}")
+  shown = """
+      | at Shop.step(Shop.java:1)
+      | at Shop.step(Shop.java:2)
+      | at Shop.step(Shop.java:3)
+      | at Shop.step(Shop.java:4)
+      | at Shop.step(Shop.java:5)
+      (3 more complaints)
+      | at Shop.step(Shop.java:9)
+      | at Shop.step(Shop.java:10)
+      | at Shop.step(Shop.java:11)
+      | at Shop.step(Shop.java:12)
+      | at Shop.step(Shop.java:13)
+      | at Shop.step(Shop.java:14)
+    """
+
+  with_tool(() => {
+    expect groups_after(cart + trace, login + trace) == [
+      "1: exit code 1, in 1 run\n  | {cart[0]}\n{shown}\n  Seeds: 1",
+      "2: exit code 1, in 1 run\n  | {login[0]}\n{shown}\n  Seeds: 2",
+    ]
+  })
+}
