@@ -69,6 +69,26 @@ test "different complaints are different groups" {
   expect not are_alike(a, b)
 }
 
+type Padding = Int where 0 <= it <= 60
+type LineNumber = Int where 1 <= it <= 3
+type LineNumbers = List<LineNumber> where it.size <= 4
+
+test "failures are alike exactly if they have the same complaints, among any number of others" (
+  before: Padding,
+  after: Padding,
+  a: LineNumbers,
+  b: LineNumbers,
+) {
+  expect are_alike(trace_with(before, a, after), trace_with(before, b, after))
+    == (Set.of(a) == Set.of(b))
+}
+
+fn trace_with(before: Int, line_numbers: [LineNumber], after: Int) -> Text {
+  List.filled_by(before, index => "at Top.java:{index}\n").join("")
+    + line_numbers.map(number => "at Cart.java:{number}\n").join("")
+    + List.filled_by(after, index => "at Bottom.java:{index}\n").join("")
+}
+
 expect not are_alike("--- FAIL: TestOAuth2Login\nFAIL", "--- FAIL: TestS3Upload\nFAIL")
 
 test "Python's tracebacks tell one assertion from another" {

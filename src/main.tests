@@ -1126,3 +1126,17 @@ test "two exceptions above the same long trace are two groups, each with its exc
     ]
   })
 }
+
+type FrameCount = Int where 1 <= it <= 40
+
+test "a group shows up to 12 complaints, or else six from each end" (count: FrameCount) {
+  lines = frames(count).map(frame => "  | {frame}")
+  gap: List<Text> = [
+    if count == 13 { "  (1 more complaint)" } else { "  ({count - 12} more complaints)" },
+  ]
+  shown = if count <= 12 { lines } else { lines[..6] + gap + lines[count - 6..] }
+  with_tool(() => {
+    expect groups_after(frames(count), frames(count))
+      == ["1: exit code 1, in 2 runs\n{shown.join("\n")}\n  Seeds: 1 2"]
+  })
+}

@@ -75,6 +75,14 @@ test "unless that line is all there is" {
     == "exit code 1: {"!".repeat(300)}"
 }
 
+test "a complaint counts exactly if all of it is in the last MiB" {
+  before = "working\n".repeat(each(0, 1, 400_000))
+  (beyond, shown) = each((0, "an error|bye"), (1, "bye"))
+  filler = "!".repeat((1 << 20) - "an error\n\nbye".size + beyond)
+  expect outcome_with(Script { steps: [:stdout("{before}an error\n{filler}\nbye")], code: 1 })
+    == "exit code 1: {shown}"
+}
+
 test "each run gets its seed, its job number, and a folder of its own that's removed afterward" {
   _ = outcome_with(Script {})
   _ = run_check()
