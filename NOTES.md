@@ -23,6 +23,7 @@ None.
 12. However a measurement ends, short of SIGKILL, every run that it started is cleared up.
 13. An excused run changes no verdict, group or streak.
 14. A run that printed none of my `--excuse` texts is never excused. Without that option, none is.
+15. Failures whose complaints aren't alike never share a group, however many they have.
 
 README.md's limits give four exceptions that the owner has accepted: a test that opens the terminal by
 its own name, to rules 7 and 9; a disk that stops answering, to rules 8 and 12; and signals that can't
@@ -101,7 +102,9 @@ be caught and folders too large to remove in time, to rule 12.
 - A relative program path starts from the user's folder, and so does a relative folder of PATH when the
   program is looked up. Relative paths in the arguments start from the run's.
 - Complaints are the last line of output, and lines with a word such as "error" or a source file and
-  line number. Up to 12 are taken from the last MiB.
+  line number. All those in the last MiB are compared, by the first 40 words of each.
+- Complaints in one run that are alike count as one, which is shown where the last of them was. A group
+  with more than 12 shows the first six and the last six, and says how many are between them.
 - Failures are streaky if the one-sided exact runs test gives p <= 0.05. If no order of the results
   could have, the report says that it can't tell.
 - Each failure and its seed go to standard error at once, with the run's place in the order. A terminal

@@ -1,10 +1,14 @@
 // Finds the lines of a failed run's output that say what went wrong, and a fingerprint of them that
 // leaves out what differs from run to run.
+import codec
 import printf
+import sha256
 import ./outcome { Ending, Failure, Symptom }
 
-// Test runners sum up at the end, so these keep the last complaints and the start of each.
-const max_clues = 12
+// An exception comes before its trace, and a test runner sums up at the end. So the clues are the
+// first and last complaints, and the start of each.
+pub const clues_at_each_end = 6
+const max_clues = 2 * clues_at_each_end
 const max_clue_bytes = 300
 
 // A fingerprint is cut by words, since a longer number would move a cut by bytes to another word.
@@ -30,24 +34,27 @@ const temporary_name_bytes =
 
 const escape: u8 = 0x1b
 
-// The clues are the last line and the complaints before it. `folder` is the run's fresh folder.
+// The last line is a complaint too, and of several that are alike, only the last counts. `folder`
+// is the run's fresh folder.
 pub fn diagnose(ending: Ending, output: [u8], folder: Str) -> Failure {
   claim result.symptom.ending == ending
 
-  var clues = List<Text>(), keys = List<Text>()
+  var clues = List<Text>(), keys = Set<Text>()
   for raw_line in reverse output.utf8_lossy().replace(folder, "$FLAKY_DIR").lines() {
     line = tidy(raw_line)
     if line.is_empty() or not (clues.is_empty() or is_complaint(line)) { continue }
-
-    key = stable_words(line)
-    if keys.has(key) { continue }
-    keys.push(key)
-    clues.insert(0, line.first_bytes(max_clue_bytes))
-    if clues.size == max_clues { break }
+    if keys.add(stable_words(line)) { clues.push(line.first_bytes(max_clue_bytes)) }
   }
 
-  // Threads may complain in either order.
-  Failure { symptom: Symptom { ending, fingerprint: keys.sorted().join("\n") }, clues }
+  clues.reverse()
+  left_out = max(clues.size - max_clues, 0)
+  if left_out > 0 {
+    clues.remove_range(clues_at_each_end, clues_at_each_end + left_out)
+  }
+
+  // Threads may complain in either order. It's a digest so that no group has to keep a MiB.
+  fingerprint = codec.hex(sha256.sha256(keys.keys().sorted().join("\n")))
+  Failure { symptom: Symptom { ending, fingerprint }, clues, left_out }
 }
 
 // Returns what a terminal would be left showing of the line, without colors and safe to print.

@@ -32,9 +32,9 @@ test "the usual ways to complain are clues" {
   expect clues_of("{line}\nbye") == [line, "bye"]
 }
 
-test "the last 12 complaints are kept" {
+test "the first six complaints are kept, and the last six" {
   lines = "abcdefghijklm".char_list().map(letter => "error {letter}")
-  expect clues_of(lines.join("\n")) == lines[1..]
+  expect clues_of(lines.join("\n")) == lines[..6] + lines[7..]
 }
 
 test "what differs from run to run doesn't split a group" {

@@ -8,8 +8,9 @@ pub type Ending = exited(Int) | killed(Int) | hung
 // Failures with equal symptoms are counted as the same way of failing.
 pub data Symptom { ending: Ending, fingerprint: Text }
 
-// `clues` are the lines of output that seem to say what went wrong.
-pub data Failure { symptom: Symptom, clues: List<Text> }
+// `clues` are the lines of output that seem to say what went wrong, less `left_out` from their
+// middle.
+pub data Failure { symptom: Symptom, clues: List<Text>, left_out: Size = 0 }
 
 // An interrupted or excused run has neither passed nor failed.
 pub fn Outcome.is_failure(self) -> Bool? {

@@ -1,4 +1,3 @@
-import ./clues
 import ./outcome { Outcome }
 import ./rate { percent }
 import ./seeds { Seeds }

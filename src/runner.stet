@@ -125,7 +125,9 @@ pub fn run_once(
 // A line that the limit cuts in two would look like a different complaint each time.
 fn last_lines(output: [u8]) -> [u8] {
   if output.size <= kept_output_bytes { return output }
-  (cut_line, rest) = output.last_items(kept_output_bytes).cut('\n')
+  kept = output.last_items(kept_output_bytes)
+  if output[output.size - kept.size - 1] == '\n' { return kept }
+  (cut_line, rest) = kept.cut('\n')
   if rest is some(lines) and not lines.is_empty() { lines } else { cut_line }
 }
 

@@ -5,7 +5,7 @@ import ./seeds { Seed }
 import ./sprt { Sprt }
 
 // The clues are those of the run with the first seed.
-pub data Group { clues: List<Text>, seeds: List<Seed> = [] }
+pub data Group { clues: List<Text>, left_out: Size, seeds: List<Seed> = [] }
 
 pub type Tally {
   pub readonly sprt: Sprt,
@@ -67,7 +67,8 @@ pub fn Tally.record(edit self, seed: Seed, result_of_run: Outcome) {
     }
     :failed(failure) => {
       @sprt.record(true)
-      @groups.get_or_insert(failure.symptom, Group { clues: failure.clues }).seeds.push(seed)
+      fresh = Group { clues: failure.clues, left_out: failure.left_out }
+      @groups.get_or_insert(failure.symptom, fresh).seeds.push(seed)
     }
   }
 }

@@ -13,6 +13,16 @@ expect_exit 3 measure --budget 1 sh -c '
 expect_text out '| error: gave up'
 [ "$(tr -cd 0-9 < peak)" -lt 100000 ] || fail "it took too much memory: $(cat peak)"
 
+# Nearly a MiB of different complaints is compared in full, and the first alone tells two failures apart.
+expect_exit 3 "$PROGRAM" measure --acceptable 40% --unacceptable 60% --budget 3 sh -c '
+    if mkdir "$HERE/once" 2> /dev/null; then echo "error: cart"; else echo "error: login"; fi
+    seq -f a.c:%.0f 100000
+    exit 1'
+expect_text out 'Failure 1: exit code 1, in 2 runs'
+expect_text out '  | error: cart'
+expect_text out '  | error: login'
+expect_text out '  (99,989 more complaints)'
+
 # No descriptor leaks from one run to the next, and every failure's seed is reported.
 ulimit -n 64
 expect_exit 3 "$PROGRAM" measure --acceptable 50% --unacceptable 50.001% --budget 2000 \
