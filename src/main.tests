@@ -1140,3 +1140,23 @@ test "a group shows up to 12 complaints, or else six from each end" (count: Fram
       == ["1: exit code 1, in 2 runs\n{shown.join("\n")}\n  Seeds: 1 2"]
   })
 }
+
+// What `go test -v` prints if this test fails, and six with "Error" in their names then pass.
+fn verbose_failure(name: Str, message: Str) -> List<Text> {
+  var lines: List<Text> = ["=== RUN   {name}", "    {message}", "--- FAIL: {name} (0.00s)"]
+  for verb in ["Parse", "Read", "Write", "Dial", "Close", "Open"] {
+    lines.append(["=== RUN   Test{verb}Error", "--- PASS: Test{verb}Error (0.00s)"])
+  }
+
+  lines + ["FAIL"]
+}
+
+test "two failures among the same passing tests are two groups, which show no passing test" {
+  (cart, login) = ("g_test.go:4: cart total is wrong", "g_test.go:5: login was refused")
+  with_tool(() => {
+    expect groups_after(verbose_failure("TestCart", cart), verbose_failure("TestLogin", login)) == [
+      "1: exit code 1, in 1 run\n  | {cart}\n  | --- FAIL: TestCart (0.00s)\n  | FAIL\n  Seeds: 1",
+      "2: exit code 1, in 1 run\n  | {login}\n  | --- FAIL: TestLogin (0.00s)\n  | FAIL\n  Seeds: 2",
+    ]
+  })
+}
