@@ -150,3 +150,68 @@ test "so do pieces that the scanner looks for, in any order" (picks: List<u8>) {
 test "so does a flood of long complaints" {
   check_clues_are_short_and_safe(List.filled_by(400, i => "error {"é".repeat(i)}\n").join(""))
 }
+
+// How test runners say that a test has started or passed.
+table Passing | form: Str {
+  run         | "=== RUN   NAME"
+  pause       | "=== PAUSE NAME"
+  cont        | "=== CONT  NAME"
+  pass        | "--- PASS: NAME (0.00s)"
+  package     | "ok  \tNAME\t0.01s"
+  tap         | "ok 7 - NAME"
+  rust        | "test NAME ... ok"
+  colored     | "test NAME ... \u{1b}[32mok\u{1b}[0m\r"
+  green       | "\u{1b}[32m--- PASS\u{1b}[0m: NAME"
+}
+
+table Indent | text: Str {
+  no_indent  | ""
+  spaces     | "    "
+  tab        | "\t"
+}
+
+// Each of these would make any other line a complaint.
+table Alarming | text: Str {
+  error        | "TestParseError"
+  failure      | "retries after a failure"
+  source_line  | "cart.py:41"
+}
+
+data PassingLine { kind: Passing, indent: Indent, name: Alarming, is_long: Bool, is_early: Bool }
+
+fn PassingLine.text(self) -> Text {
+  name = @name.text + "_case".repeat(if @is_long { 1000 } else { 0 })
+  @indent.text + @kind.form.replace("NAME", name)
+}
+
+test "passing tests change neither a failure's group nor what it shows" (lines: List<PassingLine>) {
+  before = lines.filter(line => line.is_early).map(line => "{line.text()}\n").join("")
+  after = lines.filter(line => not line.is_early).map(line => "{line.text()}\n").join("")
+  expect diagnose(:exited(1), "{before}--- FAIL: TestCart\n{after}FAIL\n", "/scratch/run")
+    == diagnose(:exited(1), "--- FAIL: TestCart\nFAIL\n", "/scratch/run")
+}
+
+test "the last line is a complaint even if it's a passing test's" {
+  line = each(Passing.all).form.replace("NAME", "TestParseError")
+  expect clues_of("Error: no route\n{line}\n\n").size == 2
+}
+
+test "a line that only resembles a passing test's is still a complaint" {
+  line = each(
+    "not ok 3 - cart",
+    "okay, that failed",
+    "OK but for an error",
+    "error: not ok",
+    "error: got --- PASS",
+    "error: === RUN is missing",
+    "test parse_error ... FAILED",
+    "test cart ... ok, and then an error",
+  )
+
+  expect clues_of("{line}\nbye") == [line, "bye"]
+}
+
+test "so is one that has a passing test's ending just where the search stops" {
+  line = "error".pad_end(max_searched_bytes - "... ok".size, '!') + "... ok? No."
+  expect clues_of("{line}\nbye").size == 2
+}
