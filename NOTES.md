@@ -103,6 +103,9 @@ be caught and folders too large to remove in time, to rule 12.
   program is looked up. Relative paths in the arguments start from the run's.
 - Complaints are the last line of output, and lines with a word such as "error" or a source file and
   line number. All those in the last MiB are compared, by the first 40 words of each.
+- Unless it's the last, a line isn't a complaint if it begins with `=== RUN`, `=== PAUSE`, `=== CONT`,
+  `--- PASS` or `ok `, or ends with `... ok`. Colors and the space around it are taken off first, and a tab
+  counts as a space.
 - Complaints in one run that are alike count as one, which is shown where the last of them was. A group
   with more than 12 shows the first six and the last six, and says how many are between them.
 - Failures are streaky if the one-sided exact runs test gives p <= 0.05. If no order of the results

@@ -20,6 +20,10 @@ const trouble_words: List<Text> = [
   "panic", "timed out",
 ]
 
+// A test that starts or passes may have one of those words in its name.
+const passing_starts: List<Text> = ["=== RUN", "=== PAUSE", "=== CONT", "--- PASS", "ok "]
+const passing_end = "... ok"
+
 // A file's name and a line number, as in "cart_test.go:41", mark a complaint in many languages.
 const source_extensions: List<Text> = [
   "c", "cc", "cpp", "cs", "ex", "exs", "go", "h", "java", "js", "kt", "php", "py", "rb", "rs",
@@ -41,8 +45,10 @@ pub fn diagnose(ending: Ending, output: [u8], folder: Str) -> Failure {
 
   var clues = List<Text>(), keys = Set<Text>()
   for raw_line in reverse output.utf8_lossy().replace(folder, "$FLAKY_DIR").lines() {
-    line = tidy(raw_line)
-    if line.is_empty() or not (clues.is_empty() or is_complaint(line)) { continue }
+    whole_line = tidy(raw_line)
+    line = printf.replace_control_chars(whole_line.first_bytes(max_searched_bytes))
+    counts = clues.is_empty() or (is_complaint(line) and not is_passing_test(whole_line))
+    if line.is_empty() or not counts { continue }
     if keys.add(stable_words(line)) { clues.push(line.first_bytes(max_clue_bytes)) }
   }
 
@@ -57,11 +63,10 @@ pub fn diagnose(ending: Ending, output: [u8], folder: Str) -> Failure {
   Failure { symptom: Symptom { ending, fingerprint }, clues, left_out }
 }
 
-// Returns what a terminal would be left showing of the line, without colors and safe to print.
+// Returns what a terminal would be left showing of the line, without its indent or colors.
 fn tidy(line: Str) -> Text {
   (before, redrawn) = line.trim().cut_last('\r')
-  plain = without_colors(redrawn else before).replace("\t", " ")
-  printf.replace_control_chars(plain.trim().first_bytes(max_searched_bytes))
+  without_colors(redrawn else before).replace("\t", " ").trim()
 }
 
 fn without_colors(line: Str) -> Text {
@@ -84,6 +89,10 @@ fn is_complaint(line: Str) -> Bool {
   lower = line.lower_ascii()
   trouble_words.any(word => lower.contains(word))
     or line.bytes.any(byte => byte is ':' | '"') and words_of(line).any(word => word.is_line_number)
+}
+
+fn is_passing_test(line: Str) -> Bool {
+  passing_starts.any(start => line.starts_with(start)) or line.ends_with(passing_end)
 }
 
 data Word { text: Text, is_line_number: Bool }
