@@ -25,9 +25,9 @@ None.
 14. A run that printed none of my `--excuse` texts is never excused. Without that option, none is.
 15. Failures whose complaints aren't alike never share a group, however many they have.
 
-README.md's limits give four exceptions that the owner has accepted: a test that opens the terminal by
-its own name, to rules 7 and 9; a disk that stops answering, to rules 8 and 12; and signals that can't
-be caught and folders too large to remove in time, to rule 12.
+README.md's limits give five exceptions that the owner has accepted: a test that opens the terminal by
+its own name, to rules 7 and 9; a report that's piped to `tee`, to rule 8; a disk that stops answering,
+to rules 8 and 12; and signals that can't be caught and folders too large to remove in time, to rule 12.
 
 ## Other rules
 - Results are counted in the order that the runs started. A run is going until it's been cleared up,
