@@ -14,10 +14,9 @@ busy='address already in use'
 
 # Takes the lines that come between the counts and the streaks.
 expect_acceptable() {
-  [ "$(cat out)" = "$(printf '%s\n' 'Verdict: acceptable' \
+  expect_output 'Verdict: acceptable' \
     '  A test that fails 50% or more of its runs gets this verdict at most 5% of the time.' \
-    'Runs: 5 counted, 5 passed, 0 failed' "$@" "Streaks: can't tell, with no failures")" ] ||
-    fail "the report was: $(cat out)"
+    'Runs: 5 counted, 5 passed, 0 failed' "$@" "Streaks: can't tell, with no failures"
 }
 
 # An excused run uses none of the budget, and is noted with its place in the order.
@@ -35,6 +34,14 @@ expect_acceptable
 # The text is no pattern, and may come in pieces, long before the end.
 expect_exit 0 excusing '[port] in use?' --budget 5 sh -c '
   if mkdir once; then printf "[port] in"; sleep 0.2; echo " use?"; seq 5000; exit 4; fi'
+expect_acceptable '  Excused, so not counted: 1 run.'
+expect_text err 'run 1 was excused, with seed'
+
+# It may begin with a dash, and at the very start of the last MiB.
+expect_exit 0 excusing '--- busy' --budget 5 sh -c '
+  if mkdir once 2> /dev/null; then
+    head -c 3000000 /dev/zero; printf %s "--- busy"; head -c 1048568 /dev/zero; exit 1
+  fi'
 expect_acceptable '  Excused, so not counted: 1 run.'
 expect_text err 'run 1 was excused, with seed'
 
@@ -65,6 +72,11 @@ expect_text out 'Verdict: none, as the runs were cut short'
 expect_text out 'Runs: 2 counted, 2 passed, 0 failed'
 expect_text out '  Excused, so not counted: 10 runs.'
 expect_text err 'excused 10 times'
+
+# If that's the first place, there's no report.
+expect_exit 2 excusing busy --budget 5 sh -c 'echo busy; exit 1'
+expect_output
+expect_text err 'no result for run 1, as it has been excused 10 times'
 
 # Any of several texts excuses a run, and a place has ten excuses in all.
 expect_exit 0 excusing "$busy" --excuse 'connection refused' --budget 5 sh -c '

@@ -21,6 +21,11 @@ expect_text() {
   grep -qF -- "$2" "$1" || fail "expected '$2' in $1, but got: $(cat "$1")"
 }
 
+# Takes every line that the file out should have.
+expect_output() {
+  for line in "$@"; do printf '%s\n' "$line"; done | cmp -s - out || fail "the output was: $(cat out)"
+}
+
 # Takes a file of process ids.
 expect_gone() {
   for pid in $(cat "$1"); do
