@@ -1160,3 +1160,11 @@ test "two failures among the same passing tests are two groups, which show no pa
     ]
   })
 }
+
+test "a replay shows what a hung run prints as it exits" {
+  with_tool(() => {
+    Exec.register("check", Script { steps: [:sleep(6s), :stdout("bye\n")], ignores_signals: true })
+    expect run_command("replay --seed 7 --timeout 5s check")
+      == CommandResult { exit_code: 1, stdout: "bye\n", stderr: "flaky: failed: hung\n" }
+  })
+}

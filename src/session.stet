@@ -20,6 +20,9 @@ const signal_lag = 200ms
 // How often a suspended replay looks whether it may go on.
 const resume_poll = 50ms
 
+// How long a replay waits for its reader, once its run has been stopped.
+const time_for_last_output = 1s
+
 // Why a run couldn't be started, or a place got no result.
 pub data Trouble { message: LogLine }
 
@@ -285,6 +288,11 @@ pub fn replay(
 ) -> Outcome {
   var longest_wait = 0s
   ran = attempt(test_to_run, seed, resumes, chunk => {
+    // What's read after a stopped run has exited comes with a cancel, which would refuse the write.
+    if tasks.is_canceled() {
+      return tasks.uncanceled(time_for_last_output, () => on_output(chunk))
+    }
+
     // Nothing is shown during Ctrl-Z.
     while job.is_suspended() and tasks.sleep(resume_poll) is :woke {}
 
