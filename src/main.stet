@@ -8,6 +8,7 @@ import ./job
 import ./plan { Budget, Plan }
 import ./progress
 import ./rate { Rate }
+import ./replay
 import ./report
 import ./runner { JobNumber, Test }
 import ./schedule { Schedule }
@@ -77,7 +78,7 @@ type Timeout = Duration where it > 0s, "has to be above 0s"
 const trouble_code: u8 = 2
 
 // No run gets past the checks for an interruption.
-claim never uses runner.run_once except [session.attempt, session.work]
+claim never uses runner.run_once except [replay.run_unless_interrupted, session.work]
 
 // A process that has a terminal never starts a run, which would share it.
 claim before runner.run_once { job.has_terminal returned false }
@@ -88,7 +89,7 @@ table exit_code_of(verdict: Verdict) -> u8 {
   :undecided    => 3
 }
 
-fn measure(options: Measure, resumes: SignalQueue) -> u8 {
+fn run_measure(options: Measure, resumes: SignalQueue) -> u8 {
   // The runs are judged by the rates, the risks and the budget that the user gave, and the report
   // names those same ones.
   claim before report.write(asked, runs) {
@@ -160,7 +161,7 @@ fn measure(options: Measure, resumes: SignalQueue) -> u8 {
   if runs.counted.sprt.verdict() is some(verdict) { exit_code_of(verdict) } else { trouble_code }
 }
 
-fn replay(options: Replay, resumes: SignalQueue) -> u8 {
+fn run_replay(options: Replay, resumes: SignalQueue) -> u8 {
   test_to_run = Test {
     program: options.program.setting(),
     arguments: options.arguments.texts(),
@@ -168,12 +169,7 @@ fn replay(options: Replay, resumes: SignalQueue) -> u8 {
     timeout: options.timeout,
   }
 
-  ran = session.replay(
-    test_to_run,
-    options.seed,
-    resumes,
-    chunk => io.write_stdout(chunk),
-  ) catch e {
+  ran = replay.run(test_to_run, options.seed, resumes, chunk => io.write_stdout(chunk)) catch e {
     return io.report(trouble_code, "flaky: {e}")
   }
 
@@ -190,8 +186,8 @@ fn replay(options: Replay, resumes: SignalQueue) -> u8 {
 fn run(command: Flaky, resumes: SignalQueue) -> u8 {
   if job.has_terminal() { return job.run_copy(resumes) }
   match command {
-    :measure(options) => measure(options, resumes)
-    :replay(options) => replay(options, resumes)
+    :measure(options) => run_measure(options, resumes)
+    :replay(options) => run_replay(options, resumes)
   }
 }
 

@@ -2,26 +2,14 @@
 //
 // One task keeps the schedule. It hands each run to a worker, which runs it, clears up after it and
 // sends back how it ended.
-import io
 import queue { Queue, Request, Response }
 import sockets { SignalQueue }
 import tasks
-import ./job
+import ./interruption { is_canceled, is_long_wait, wait_for_late_signal, was_suspended }
 import ./outcome { Outcome }
 import ./progress
 import ./runner { Test }
 import ./schedule { Finished, Run, Schedule }
-import ./seeds { Seed }
-import ./signals
-
-// A shutdown or a canceled CI job signals every process, and may reach the test this much sooner.
-const signal_lag = 200ms
-
-// How often a suspended replay looks whether it may go on.
-const resume_poll = 50ms
-
-// How long a replay waits for its reader, once its run has been stopped.
-const time_for_last_output = 1s
 
 // Why a run couldn't be started, or a place got no result.
 pub data Trouble { message: LogLine }
@@ -146,7 +134,8 @@ fn direct(
     // a suspension. A run that goes alone hasn't begun yet.
     started = Clock.monotonic()
     progress.update(runs, settled)
-    if not test_to_run.runs_alone and is_long_wait(Clock.monotonic() - started, test_to_run) {
+    if not test_to_run.runs_alone
+        and is_long_wait(Clock.monotonic() - started, test_to_run.timeout) {
       runs.suspend()
     }
 
@@ -174,9 +163,6 @@ fn next_order(orders: fn(take Request<Run>) -> Response<Run>) -> Run? {
 
 // After a cancel nothing is sent, and nobody is waiting for it.
 fn send(news: fn(take Request<News>) -> Response<News>, item: News) { _ = queue.put(news, item) }
-
-// Short waits don't count, or a run that prints without end could never be found to have hung.
-fn is_long_wait(wait: Duration, test_to_run: Test) -> Bool { wait >= test_to_run.timeout / 10 }
 
 fn wait_for_news(
   news: fn(take Request<News>) -> Response<News>,
@@ -213,10 +199,11 @@ fn take_in(
   // A result is only settled if there was no cancel by then, and a suspension takes it back first.
   claim before Schedule.settle {
     last is_canceled returned false
-      and (last drain returned false or (drain returned true and Schedule.suspend called))
+      and (last was_suspended returned false
+        or (was_suspended returned true and Schedule.suspend called))
   }
 
-  claim before Schedule.suspend { last drain returned true }
+  claim before Schedule.suspend { last was_suspended returned true }
   claim if result is not none { last Schedule.settle returned none }
 
   // No run brings a verdict until a signal that's on its way has had time to arrive.
@@ -237,8 +224,12 @@ fn take_in(
         // A test may answer a shutdown with any exit code. Waiting after every run would make quick
         // tests many times slower, so other results only wait if they'd change what the report
         // concludes.
-        waits = was_stopped_by_signal(ran) or runs.counted.is_new_failure(ran)
-        runs.end(run, ran, until: Clock.monotonic() + if waits { signal_lag } else { 0s })
+        waits = interruption.was_stopped_by_signal(ran) or runs.counted.is_new_failure(ran)
+        runs.end(
+          run,
+          ran,
+          until: Clock.monotonic() + if waits { interruption.signal_lag } else { 0s },
+        )
       }
       :not_started(run, reason) => {
         runs.give_up(run)
@@ -252,7 +243,7 @@ fn take_in(
 
   // After Ctrl-Z a test's clock ran on and nobody read its output, so it might seem to have hung.
   now = Clock.monotonic()
-  if drain(resumes) { runs.suspend() }
+  if was_suspended(resumes) { runs.suspend() }
   if is_canceled() { return none }
 
   var settled = List<Finished>()
@@ -269,111 +260,3 @@ fn take_in(
 
   settled
 }
-
-// The run ran out of time, but may only have been waiting for a pager.
-pub data HeldUp {}
-
-pub HeldUp is Shown {
-  fn text(self) -> LogLine {
-    "no result, as the run timed out after it waited for its output to be read. Send that to a file."
-  }
-}
-
-// Runs the test once, and finds it interrupted in the same cases as `repeat` would.
-pub fn replay(
-  test_to_run: Test,
-  seed: Seed,
-  resumes: SignalQueue,
-  on_output: fn([u8]) fails io.Error,
-) -> Outcome {
-  var longest_wait = 0s
-  ran = attempt(test_to_run, seed, resumes, chunk => {
-    // What's read after a stopped run has exited comes with a cancel, which would refuse the write.
-    if tasks.is_canceled() {
-      return tasks.uncanceled(time_for_last_output, () => on_output(chunk))
-    }
-
-    // Nothing is shown during Ctrl-Z.
-    while job.is_suspended() and tasks.sleep(resume_poll) is :woke {}
-
-    started = Clock.monotonic()
-    on_output(chunk) catch e {
-      longest_wait = max(longest_wait, Clock.monotonic() - started)
-      fail e
-    }
-
-    longest_wait = max(longest_wait, Clock.monotonic() - started)
-  })
-
-  has_hung = ran is :failed(failure) and failure.symptom.ending is :hung
-  if has_hung and is_long_wait(longest_wait, test_to_run) { fail HeldUp {} }
-  ran
-}
-
-fn attempt(
-  test_to_run: Test,
-  seed: Seed,
-  resumes: SignalQueue,
-  on_output: fn([u8]) fails io.Error,
-) -> Outcome {
-  claim runner.run_once.calls.size == 1
-
-  // A result is only kept if there was no cancel and no suspension by the time that the run ended.
-  claim if succeeds and result is not :interrupted {
-    is_canceled never returned true
-      and drain never returned true
-      and after runner.run_once returned _ { is_canceled called and drain called }
-  }
-
-  // A wait for a late signal comes between the run and the look for that signal.
-  claim before wait_for_late_signal { runner.run_once returned _ and is_canceled never called }
-
-  // Otherwise it's always kept, whether it's a pass or a failure.
-  claim if is_canceled never returned true and drain never returned true {
-    every runner.run_once returned ran { succeeds and identical(result, ran) }
-  }
-
-  // A test that didn't start gets no result.
-  claim if runner.run_once failed _ { fails or result is :interrupted }
-
-  ran = runner.run_once(test_to_run, seed, 1, () => {
-    _ = tasks.sleep(forever)
-  }, on_output) catch e {
-    // Canceling the task also makes its file calls fail, which isn't worth reporting.
-    if is_canceled() { return :interrupted }
-    fail e
-  }
-
-  wait_for_late_signal()
-  was_suspended = drain(resumes)
-  if is_canceled() or was_suspended { :interrupted } else { ran }
-}
-
-fn was_stopped_by_signal(ran: Outcome) -> Bool {
-  ending = match ran {
-    :failed(failure) => failure.symptom.ending
-    :excused(how) => how
-    :passed | :interrupted => return false
-  }
-
-  signals.to_stop.any(signal => {
-    ending == :killed(signal.number) or ending == :exited(signal.exit_code())
-  })
-}
-
-// Returns whether any signal was waiting. If the job is suspended, it waits for it to resume.
-fn drain(resumes: SignalQueue) -> Bool {
-  claim result == SignalQueue.next returned some(_)
-  claim last SignalQueue.next returned none
-
-  var has_come = false
-  while resumes.next(wait: if job.is_suspended() { forever } else { 0s }) is not none {
-    has_come = true
-  }
-
-  has_come
-}
-
-// A claim can ask about the calls of these, but not about those in `tasks`.
-fn is_canceled() -> Bool { tasks.is_canceled() }
-fn wait_for_late_signal() { _ = tasks.sleep(signal_lag) }
