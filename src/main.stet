@@ -16,6 +16,7 @@ import ./seeds { Seed, Seeds }
 import ./session
 import ./signals
 import ./sprt { Verdict }
+import ./worker
 
 // Says how flaky a test is. Each run gets an empty folder, named in FLAKY_DIR and TMPDIR, a job
 // number in FLAKY_JOB, and a seed, which is in FLAKY_SEED and replaces {seed} in the arguments.
@@ -78,7 +79,7 @@ type Timeout = Duration where it > 0s, "has to be above 0s"
 const trouble_code: u8 = 2
 
 // No run gets past the checks for an interruption.
-claim never uses runner.run_once except [replay.run_unless_interrupted, session.work]
+claim never uses runner.run_once except [replay.run_unless_interrupted, worker.work]
 
 // A process that has a terminal never starts a run, which would share it.
 claim before runner.run_once { job.has_terminal returned false }

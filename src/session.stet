@@ -1,15 +1,13 @@
-// Repeats the test until there's a verdict, and decides which runs were interrupted.
-//
-// One task keeps the schedule. It hands each run to a worker, which runs it, clears up after it and
-// sends back how it ended.
+// Repeats the test until there's a verdict. One task keeps the schedule, hands each run to a worker
+// and takes in what came of it.
 import queue { Queue, Request, Response }
 import sockets { SignalQueue }
 import tasks
 import ./interruption { is_canceled, is_long_wait, wait_for_late_signal, was_suspended }
-import ./outcome { Outcome }
 import ./progress
 import ./runner { Test }
 import ./schedule { Finished, Run, Schedule }
+import ./worker { News, hand_out, wait_for_news }
 
 // Why a run couldn't be started, or a place got no result.
 pub data Trouble { message: LogLine }
@@ -17,8 +15,6 @@ pub data Trouble { message: LogLine }
 pub Trouble is Shown {
   fn text(self) -> LogLine { @message }
 }
-
-type News = ended(Run, Outcome) | not_started(Run, Trouble)
 
 // Stops early if it's canceled. If it fails, `runs` still has the runs so far. However it ends,
 // every run has been cleared up.
@@ -35,7 +31,7 @@ pub fn repeat(test_to_run: Test, edit runs: Schedule, resumes: SignalQueue) {
 
   // Every run is of the test that was asked for, and only `take_in` counts any.
   claim before runner.run_once(started, _, _, _, _) { identical(started, test_to_run) }
-  claim never uses runner.run_once except [work]
+  claim never uses runner.run_once except [worker.work]
   claim never uses Schedule.settle except [take_in]
 
   job_count = runs.job_count()
@@ -46,7 +42,7 @@ pub fn repeat(test_to_run: Test, edit runs: Schedule, resumes: SignalQueue) {
       Queue<Bool>.new(1).with_handle(stop => {
         (trouble, _) = tasks.all(
           () => direct(test_to_run, edit runs, orders, news, stop, resumes),
-          () => tasks.each_index(job_count, _ => work(test_to_run, orders, news, stop)),
+          () => tasks.each_index(job_count, _ => worker.work(test_to_run, orders, news, stop)),
         )
 
         progress.clear()
@@ -54,48 +50,6 @@ pub fn repeat(test_to_run: Test, edit runs: Schedule, resumes: SignalQueue) {
       })
     })
   })
-}
-
-// Carries out one order at a time, until there are no more.
-fn work(
-  test_to_run: Test,
-  orders: fn(take Request<Run>) -> Response<Run>,
-  news: fn(take Request<News>) -> Response<News>,
-  stop: concurrent fn(take Request<Bool>) -> Response<Bool>,
-) {
-  // Each order is carried out once, and what's sent back is what came of it.
-  claim before carry_out(_, run, _) {
-    last next_order returned some(ordered)
-      and ordered == run
-      and carry_out.calls.size + 1 == next_order.calls.size
-  }
-
-  claim before send(_, sent) { last carry_out returned made and identical(sent, made) }
-  claim send.calls.size == carry_out.calls.size
-
-  while next_order(orders) is some(run) {
-    send(news, carry_out(test_to_run, run, () => { _ = queue.pop(stop) }))
-  }
-}
-
-fn carry_out(test_to_run: Test, run: Run, wait_for_stop: concurrent fn()) -> News {
-  // The run gets its own seed and job number, and its result is sent back under those.
-  claim runner.run_once.calls.size == 1
-  claim before runner.run_once(_, seed, job_number, _, _) {
-    seed == run.seed and job_number == run.job_number
-  }
-
-  claim match result {
-    :ended(sent, noted) =>
-      sent == run and last runner.run_once returned ran and identical(ran, noted)
-    :not_started(sent, _) => sent == run and runner.run_once failed _
-  }
-
-  ran = runner.run_once(test_to_run, run.seed, run.job_number, wait_for_stop, _ => {}) catch e {
-    return :not_started(run, Trouble { message: "{e}" })
-  }
-
-  :ended(run, ran)
 }
 
 // Returns once every run has ended, or at a cancel. The result is the trouble to report, if any.
@@ -151,26 +105,6 @@ fn direct(
 
   queue.close(orders)
   trouble
-}
-
-fn hand_out(orders: fn(take Request<Run>) -> Response<Run>, run: Run) {
-  if not queue.try_put(orders, run) { panic("the queue has room for every job") }
-}
-
-fn next_order(orders: fn(take Request<Run>) -> Response<Run>) -> Run? {
-  if queue.pop(orders) is :ok(run) { run } else { none }
-}
-
-// After a cancel nothing is sent, and nobody is waiting for it.
-fn send(news: fn(take Request<News>) -> Response<News>, item: News) { _ = queue.put(news, item) }
-
-fn wait_for_news(
-  news: fn(take Request<News>) -> Response<News>,
-  until: MonotonicTime?,
-) -> List<News> {
-  patience = if until is some(due) { due - Clock.monotonic() } else { forever }
-  _ = tasks.limit_waits(patience, () => queue.wait_for_item(news))
-  queue.drain(news)
 }
 
 // Gives the news to the schedule, and settles and returns the results that are due. Returns none at
