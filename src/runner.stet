@@ -25,19 +25,24 @@ pub const default_timeout = 5m
 pub type JobNumber = Int where 1 <= it <= 256
 
 // The test didn't start, so there's no result to count.
-pub data CannotStart { program: Text, folder: Text?, reason: system.FsError? }
+pub type CannotStart =
+  // With no reason, the program is a file that can't be run.
+  | program(name: Text, start_in: Text?, reason: system.FsError?)
+  // The run's folder couldn't be made, or the user's couldn't be found.
+  | folder(io.Error)
 
 pub CannotStart is Shown {
   fn text(self) -> LogLine {
-    reason: LogLine = if @reason is some(cause) {
-      "{cause}"
-    } else {
-      "it isn't a binary, and has no #! line"
+    match self {
+      :program(name, none, reason) => "can't run {name}: {describe(reason)}"
+      :program(name, some(folder), reason) => "can't run {name} in {folder}: {describe(reason)}"
+      :folder(problem) => "{problem}"
     }
-
-    folder = @folder else return "can't run {@program}: {reason}"
-    "can't run {@program} in {folder}: {reason}"
   }
+}
+
+fn describe(reason: system.FsError?) -> LogLine {
+  if reason is some(cause) { "{cause}" } else { "it isn't a binary, and has no #! line" }
 }
 
 // How long a run has to clean up, between SIGTERM and SIGKILL.
@@ -50,12 +55,12 @@ fn time_for_leftovers(timeout: Duration) -> Duration { min(500ms, timeout / 10) 
 const kept_output_bytes = 1 << 20
 
 // If `wait_for_stop` returns, the run is interrupted as by a cancel, but its cleanup isn't.
-pub fn run_once(
+pub fn run_once<E>(
   test_to_run: Test,
   seed: Seed,
   job_number: JobNumber,
   wait_for_stop: concurrent fn(),
-  on_output: fn([u8]) fails io.Error,
+  on_output: fn([u8]) fails E,
 ) -> Outcome {
   // It starts the test once, with the whole time limit, and two seconds between SIGTERM and
   // SIGKILL.
@@ -104,21 +109,22 @@ pub fn run_once(
       and status is :exited(_) | :killed(_)
   }
 
-  claim if succeeds { last outcome_of returned found and identical(found, result) }
+  claim if succeeds {
+    last outcome_of returned some(found) and identical(found, result)
+  }
 
   var tail = List<u8>()
   (status, folder) = run_in_fresh_folder(test_to_run, seed, job_number, wait_for_stop, chunk => {
     on_output(chunk)
     tail.extend(chunk)
     if tail.size > 2 * kept_output_bytes { tail.remove_range(0, kept_output_bytes / 2) }
-  })
+  }) catch io.Error(problem) {
+    fail CannotStart.folder(problem)
+  }
 
-  outcome_of(status, tail, folder, test_to_run.excuses) catch e {
-    fail CannotStart {
-      program: copy Str(test_to_run.program),
-      folder: test_to_run.start_in?.display(),
-      reason: e.reason,
-    }
+  outcome_of(status, tail, folder, test_to_run.excuses) else {
+    reason = if status is :failed(cause) { some(cause) } else { none }
+    fail CannotStart.program(copy Str(test_to_run.program), test_to_run.start_in?.display(), reason)
   }
 }
 
@@ -131,25 +137,24 @@ fn last_lines(output: [u8]) -> [u8] {
   if rest is some(lines) and not lines.is_empty() { lines } else { cut_line }
 }
 
-data NotStarted { reason: system.FsError? }
-
-fn outcome_of(status: exec.ExitStatus, output: [u8], folder: Str, excuses: [List<u8>]) -> Outcome {
+// Returns none if the test didn't start.
+fn outcome_of(status: exec.ExitStatus, output: [u8], folder: Str, excuses: [List<u8>]) -> Outcome? {
   // Only exit code 0 passes, and a hang is a failure.
-  claim (succeeds and result is :passed) == (status is :exited(0))
-  claim if status is :timed_out | :needs_terminal { succeeds and result is :failed(_) }
-  claim if status is :canceled { succeeds and result is :interrupted }
+  claim (result is some(:passed)) == (status is :exited(0))
+  claim if status is :timed_out | :needs_terminal { result is some(:failed(_)) }
+  claim if status is :canceled { result is some(:interrupted) }
 
   // A run that gives up is excused if any text is in the last MiB of its output, and fails if not.
   claim if status is :killed(_) or (status is :exited(code) and code != 0) {
     if excuses.any(text => output.last_items(1_048_576).contains(text)) {
-      succeeds and result is :excused(_)
+      result is some(:excused(_))
     } else {
-      succeeds and result is :failed(_)
+      result is some(:failed(_))
     }
   }
 
   // However it ended, a run whose output has none of the texts isn't excused.
-  claim if succeeds and result is :excused(_) { excuses.any(text => output.contains(text)) }
+  claim if result is some(:excused(_)) { excuses.any(text => output.contains(text)) }
 
   ending: Ending = match status {
     :exited(0) => return :passed
@@ -158,8 +163,7 @@ fn outcome_of(status: exec.ExitStatus, output: [u8], folder: Str, excuses: [List
     // A run has no terminal, but may stop itself with a terminal's signal.
     :timed_out | :needs_terminal => :hung
     :canceled | :failed(:canceled) => return :interrupted
-    :not_runnable => fail NotStarted { reason: none }
-    :failed(reason) => fail NotStarted { reason }
+    :not_runnable | :failed(_) => return none
     :too_large => panic("the output has no limit")
   }
 
@@ -174,12 +178,12 @@ fn outcome_of(status: exec.ExitStatus, output: [u8], folder: Str, excuses: [List
 }
 
 // Returns how the run ended, and the name that its folder had.
-fn run_in_fresh_folder(
+fn run_in_fresh_folder<E>(
   test_to_run: Test,
   seed: Seed,
   job_number: JobNumber,
   wait_for_stop: concurrent fn(),
-  on_output: fn([u8]) fails io.Error,
+  on_output: fn([u8]) fails E,
 ) -> (exec.ExitStatus, Text) {
   arguments = test_to_run.arguments.map(argument => argument.replace("\{seed}", "{seed}"))
   command = exec.any_program(locate(test_to_run.program), arguments)

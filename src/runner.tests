@@ -139,9 +139,16 @@ test "a folder's name splits no group, wherever it's printed" (entropy: u64) {
 }
 
 test "a test that can't start is neither a pass nor a failure" {
-  expect run_check() fails CannotStart { reason: some(:missing), .. }
+  expect run_check() fails CannotStart.program(_, _, some(:missing))
   Exec.register("check", Script { runnable: false })
-  expect run_check() fails CannotStart { reason: none, .. }
+  expect run_check() fails CannotStart.program(_, _, none)
+}
+
+test "a run whose folder can't be made doesn't start" {
+  Exec.register("check", Script {})
+  Env.vars["TMPDIR"] = "/absent"
+  expect run_check() fails e and "{e}" == "\"/absent\": no such file or folder"
+  expect Exec.calls.is_empty()
 }
 
 test "a run that gives up with the excuse in its output is excused, however that was printed" {

@@ -167,7 +167,7 @@ fn take_in(
       }
       :not_started(run, reason) => {
         runs.give_up(run)
-        if trouble is none { trouble = reason }
+        if trouble is none { trouble = Trouble { message: "{reason}" } }
       }
     }
   }

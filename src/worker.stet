@@ -2,11 +2,10 @@
 import queue { Request, Response }
 import tasks
 import ./outcome { Outcome }
-import ./runner { Test }
+import ./runner { CannotStart, Test }
 import ./schedule { Run }
-import ./session { Trouble }
 
-pub type News = ended(Run, Outcome) | not_started(Run, Trouble)
+pub type News = ended(Run, Outcome) | not_started(Run, CannotStart)
 
 // Gives the run to whichever worker is free.
 pub fn hand_out(orders: fn(take Request<Run>) -> Response<Run>, run: Run) {
@@ -59,7 +58,7 @@ fn carry_out(test_to_run: Test, run: Run, wait_for_stop: concurrent fn()) -> New
   }
 
   ran = runner.run_once(test_to_run, run.seed, run.job_number, wait_for_stop, _ => {}) catch e {
-    return :not_started(run, Trouble { message: "{e}" })
+    return :not_started(run, e)
   }
 
   :ended(run, ran)
