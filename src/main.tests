@@ -1082,6 +1082,20 @@ test "if several places use up their excuses, the message names the earliest" {
   })
 }
 
+test "a tenth excuse is named even if another run can't be started, before it or after" {
+  (broken, ten) = (List.filled(1, Script { runnable: false }), List.filled(10, port_taken()))
+  (scripts, place) = each(
+    (List.filled(1, port_taken()) + broken + ten, 1),
+    (List.filled(1, port_taken(30s)) + ten + broken, 2),
+  )
+
+  with_tool(() => {
+    process = start_runs("{excusing} --budget 50 --jobs 2", scripts)
+    expect process.wait_for_exit(1h) == 2 and not process.stderr().contains("can't run")
+    expect process.stderr().ends_with("for run {place}, as it has been excused 10 times\n")
+  })
+}
+
 // Measures two runs that print these lines and exit with 1. Returns the report's groups, with the
 // runs' seeds as 1 and 2.
 fn groups_after(first: [Text], second: [Text]) -> List<Text> {

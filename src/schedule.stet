@@ -1,8 +1,9 @@
 // Says which run starts next and on which job, and counts the results in the order of the starts.
+import ./cutoff { Cutoff, max_excuses }
 import ./outcome { Ending, Outcome }
 import ./outlook { Outlook, ends_at_verdict }
 import ./plan { Plan }
-import ./runner { JobNumber }
+import ./runner { CannotStart, JobNumber }
 import ./seeds { Seed, Seeds }
 import ./tally { Tally }
 
@@ -10,9 +11,6 @@ import ./tally { Tally }
 pub data Run { place: Size, seed: Seed, job_number: JobNumber }
 
 pub data Finished { run: Run, outcome: Outcome }
-
-// A place that has had this many excused runs gets no more.
-pub const max_excuses = 10
 
 type Job =
   | idle
@@ -33,8 +31,8 @@ pub type Schedule {
   waiting: Map<Size, Finished> = Map(),
   // How many runs were excused in each place that had any.
   excuses: Map<Size, Size> = Map(),
-  // The first place whose run couldn't be started, or that has used up its excuses.
-  pub readonly gap: Size? = none,
+  // It's set once a run couldn't be started, or a place has used up its excuses.
+  pub readonly cutoff: Cutoff? = none,
 }
   // The counted runs are the first in starting order, and no result is left waiting that comes
   // next.
@@ -97,7 +95,7 @@ spec fn Schedule.keeps_other_jobs(self, before: Schedule, job_number: Int) -> Bo
 
 pub fn Schedule.new(asked: Plan, job_count: JobNumber, take seeds: Seeds) -> Schedule {
   claim result.counted.runs() == 0 and result.counted.sprt.follows(asked)
-  claim result.job_count() == job_count and result.going() == 0 and result.gap is none
+  claim result.job_count() == job_count and result.going() == 0 and result.cutoff is none
 
   counted = Tally.new(asked)
   outlook = Outlook.new(counted.sprt.weights, counted.sprt.budget)
@@ -106,7 +104,11 @@ pub fn Schedule.new(asked: Plan, job_count: JobNumber, take seeds: Seeds) -> Sch
 
 // Whether no more runs can be counted.
 pub fn Schedule.is_over(self) -> Bool {
-  @counted.sprt.verdict() is not none or @gap == @counted.runs()
+  @counted.sprt.verdict() is not none or @cutoff?.place == @counted.runs()
+}
+
+fn Schedule.is_cut_off(self, place: Size) -> Bool {
+  @cutoff is some(first) and first.place <= place
 }
 
 // Whether the runs that have ended bring a verdict, once they're settled.
@@ -154,7 +156,7 @@ pub fn Schedule.start(edit self) -> Run? {
 
   (index, place) = try @first_vacancy()
   proof ends_at_verdict(@outlook, @counted.sprt, place)
-  if not @outlook.can_count(place) or (@gap is some(gap) and gap <= place) { return none }
+  if not @outlook.can_count(place) or @is_cut_off(place) { return none }
 
   if place == @outlook.results.size { @outlook.add() }
   run = Run { place, seed: @seeds.next(), job_number: index + 1 }
@@ -209,13 +211,18 @@ pub fn Schedule.end(edit self, run: Run, ran: Outcome, until: MonotonicTime) {
   @jobs[run.job_number - 1] = :ended(Finished { run, outcome }, until)
 }
 
-// The run couldn't be started, so no later one will start or count.
-pub fn Schedule.give_up(edit self, run: Run) {
+// The run couldn't be started, so no later one will start or count. A reason that came sooner
+// stays.
+pub fn Schedule.give_up(edit self, run: Run, problem: CannotStart) {
   require @is_going(run)
   claim identical(@counted, old @counted) and identical(@seeds, old @seeds)
   claim @keeps_other_jobs(old self, run.job_number)
 
-  @gap = min(run.place, @gap else run.place)
+  @cutoff = match @cutoff {
+    some(known) => Cutoff { ..known, place: min(run.place, known.place) }
+    none => Cutoff { place: run.place, reason: :cannot_start(problem) }
+  }
+
   @jobs[run.job_number - 1] = :idle
 }
 
@@ -281,15 +288,15 @@ pub fn Schedule.settle(edit self, now: MonotonicTime) -> Finished? {
           }
   }
 
-  // Its job then keeps the place for a fresh run, except after the tenth, which leaves a gap.
+  // Its job then keeps the place for a fresh run, except after the tenth, which is a cutoff.
   claim if result is some(finished) and finished.outcome is :excused(_) {
     if @excuses_in(finished.run.place) < 10 {
-      @gap == old @gap and any job in @jobs { job == :replacing(finished.run.place) }
+      identical(@cutoff, old @cutoff) and any job in @jobs { job == :replacing(finished.run.place) }
     } else {
-      @gap == min(finished.run.place, old @gap else finished.run.place)
+      @cutoff?.place == min(finished.run.place, (old @cutoff)?.place else finished.run.place)
     }
   } else {
-    @gap == old @gap
+    identical(@cutoff, old @cutoff)
   }
 
   // Neither a seed nor a result changes on the way.
@@ -311,7 +318,7 @@ pub fn Schedule.settle(edit self, now: MonotonicTime) -> Finished? {
   if finished.outcome is :excused(_) {
     @excuses.get_or_insert(place, 0) += 1
     if @excuses.get(place) == max_excuses {
-      @gap = min(place, @gap else place)
+      if not @is_cut_off(place) { @cutoff = Cutoff { place, reason: :out_of_excuses(place) } }
       return finished
     }
   }

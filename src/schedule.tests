@@ -71,7 +71,7 @@ test "a suspended run isn't replaced if its place can't be counted any more" {
 test "after a run that can't be started, only an earlier one is replaced or counted" {
   var schedule = Schedule.new(plan_of(99), 3, Seeds.new(1))
   runs = schedule.start_all()
-  schedule.give_up(runs[1])
+  schedule.give_up(runs[1], :program("check", none, none))
   schedule.finish(runs[2], failure(1))
   expect schedule.start() is none and not schedule.is_over()
 

@@ -9,17 +9,9 @@ import ./runner { Test }
 import ./schedule { Finished, Run, Schedule }
 import ./worker { News, hand_out, wait_for_news }
 
-// Why a run couldn't be started, or a place got no result.
-pub data Trouble { message: LogLine }
-
-pub Trouble is Shown {
-  fn text(self) -> LogLine { @message }
-}
-
-// Stops early if it's canceled. If it fails, `runs` still has the runs so far. However it ends,
-// every run has been cleared up.
+// Stops early if it's canceled. It fails with the schedule's cutoff, if there is one, and `runs`
+// then still has the runs so far. However it ends, every run has been cleared up.
 pub fn repeat(test_to_run: Test, edit runs: Schedule, resumes: SignalQueue) {
-  proved require runs.gap is none
   claim runs.counted.sprt.weights == old runs.counted.sprt.weights
   claim runs.counted.sprt.budget == old runs.counted.sprt.budget
   claim runs.job_count() == old runs.job_count()
@@ -40,19 +32,19 @@ pub fn repeat(test_to_run: Test, edit runs: Schedule, resumes: SignalQueue) {
       // Nothing is put in this one. Closing it stops the runs, and unlike a cancel, leaves the
       // removal of their folders all the time that it takes.
       Queue<Bool>.new(1).with_handle(stop => {
-        (trouble, _) = tasks.all(
+        _ = tasks.all(
           () => direct(test_to_run, edit runs, orders, news, stop, resumes),
           () => tasks.each_index(job_count, _ => worker.work(test_to_run, orders, news, stop)),
         )
 
         progress.clear()
-        if trouble is some(reason) { fail reason }
+        if runs.cutoff is some(cutoff) { fail cutoff }
       })
     })
   })
 }
 
-// Returns once every run has ended, or at a cancel. The result is the trouble to report, if any.
+// Returns once every run has ended, or at a cancel.
 fn direct(
   test_to_run: Test,
   edit runs: Schedule,
@@ -60,9 +52,8 @@ fn direct(
   news: fn(take Request<News>) -> Response<News>,
   stop: fn(take Request<Bool>) -> Response<Bool>,
   resumes: SignalQueue,
-) -> Trouble? {
-  proved require runs.gap is none
-  claim if result is none {
+) {
+  claim if runs.cutoff is none {
     runs.counted.sprt.verdict() is not none or last is_canceled returned true
   }
 
@@ -73,13 +64,12 @@ fn direct(
       and every hand_out(_, earlier) returned _ { earlier.seed != run.seed }
   }
 
-  claim before take_in(arrived, _, _, _) {
+  claim before take_in(arrived, _, _) {
     last wait_for_news returned sent and identical(sent, arrived)
   }
 
-  var trouble: Trouble? = none, settled = List<Finished>()
+  var settled = List<Finished>()
   loop {
-    invariant runs.gap is none or trouble is not none
     invariant every hand_out(_, earlier) returned _ { runs.seeds.used.has(earlier.seed) }
 
     while runs.start() is some(run) { hand_out(orders, run) }
@@ -100,26 +90,17 @@ fn direct(
 
     arrived = wait_for_news(news, runs.next_due())
     if is_canceled() { break }  // That also makes file calls fail, which isn't worth reporting.
-    settled = take_in(arrived, edit runs, edit trouble, resumes) else break
+    settled = take_in(arrived, edit runs, resumes) else break
   }
 
   queue.close(orders)
-  trouble
 }
 
 // Gives the news to the schedule, and settles and returns the results that are due. Returns none at
 // a cancel.
-fn take_in(
-  arrived: [News],
-  edit runs: Schedule,
-  edit trouble: Trouble?,
-  resumes: SignalQueue,
-) -> List<Finished>? {
+fn take_in(arrived: [News], edit runs: Schedule, resumes: SignalQueue) -> List<Finished>? {
   claim identical(runs.seeds, old runs.seeds)
   claim (result is none) == last is_canceled returned true
-  claim if old runs.gap is none or old trouble is not none {
-    runs.gap is none or trouble is not none
-  }
 
   // Each result reaches the schedule as it came out, whether it's a pass or a failure.
   claim before Schedule.end(_, run, ran, _) {
@@ -165,10 +146,7 @@ fn take_in(
           until: Clock.monotonic() + if waits { interruption.signal_lag } else { 0s },
         )
       }
-      :not_started(run, reason) => {
-        runs.give_up(run)
-        if trouble is none { trouble = Trouble { message: "{reason}" } }
-      }
+      :not_started(run, problem) => runs.give_up(run, problem)
     }
   }
 
@@ -181,16 +159,7 @@ fn take_in(
   if is_canceled() { return none }
 
   var settled = List<Finished>()
-  while runs.settle(now) is some(finished) {
-    // The counting can't get past this place, so any trouble in a later one no longer matters.
-    if finished.outcome is :excused(_) and runs.gap == finished.run.place {
-      trouble = Trouble {
-        message: "no result for run {finished.run.place + 1}, as it has been excused {schedule.max_excuses} times",
-      }
-    }
-
-    settled.push(finished)
-  }
+  while runs.settle(now) is some(finished) { settled.push(finished) }
 
   settled
 }
