@@ -4,9 +4,11 @@ import queue { Queue, Request, Response }
 import sockets { SignalQueue }
 import tasks
 import ./interruption { is_canceled, is_long_wait, wait_for_late_signal, was_suspended }
+import ./outcome { Outcome }
 import ./progress
 import ./runner { Test }
 import ./schedule { Finished, Run, Schedule }
+import ./tally { Tally }
 import ./worker { News, hand_out, wait_for_news }
 
 // Stops early if it's canceled. It fails with the schedule's cutoff, if there is one, and `runs`
@@ -133,33 +135,43 @@ fn take_in(arrived: [News], edit runs: Schedule, resumes: SignalQueue) -> List<F
 
   claim before wait_for_late_signal { is_canceled never called }
 
+  record_news(arrived, edit runs)
+  looked_at = try look_for_interruption(edit runs, resumes)
+  settle_due(edit runs, looked_at)
+}
+
+fn record_news(arrived: [News], edit runs: Schedule) {
   for item in arrived {
     match item {
-      :ended(run, ran) => {
-        // A test may answer a shutdown with any exit code. Waiting after every run would make quick
-        // tests many times slower, so other results only wait if they'd change what the report
-        // concludes.
-        waits = interruption.was_stopped_by_signal(ran) or runs.counted.is_new_failure(ran)
-        runs.end(
-          run,
-          ran,
-          until: Clock.monotonic() + if waits { interruption.signal_lag } else { 0s },
-        )
-      }
+      :ended(run, ran) =>
+        runs.end(run, ran, until: Clock.monotonic() + hold_time(ran, runs.counted))
       :not_started(run, problem) => runs.give_up(run, problem)
     }
   }
+}
 
-  // No run could start meanwhile, so this wait holds up nothing else.
+// How long a result is held back, in case a signal that's still on its way caused it. A test may
+// answer a shutdown with any exit code. But holding every result would make quick tests many times
+// slower, so others are only held if they'd change what the report concludes.
+fn hold_time(ran: Outcome, counted: Tally) -> Duration {
+  is_held = interruption.was_stopped_by_signal(ran) or counted.is_new_failure(ran)
+  if is_held { interruption.signal_lag } else { 0s }
+}
+
+// Takes back the unsettled results after a suspension. Returns a time up to which there was no
+// cancel, or none if there was one.
+fn look_for_interruption(edit runs: Schedule, resumes: SignalQueue) -> MonotonicTime? {
+  // A verdict is about to come, so no run could start meanwhile, and this holds up nothing else.
   if runs.is_decided() and runs.counted.sprt.verdict() is none { wait_for_late_signal() }
 
   // After Ctrl-Z a test's clock ran on and nobody read its output, so it might seem to have hung.
   now = Clock.monotonic()
   if was_suspended(resumes) { runs.suspend() }
-  if is_canceled() { return none }
+  if is_canceled() { none } else { now }
+}
 
+fn settle_due(edit runs: Schedule, now: MonotonicTime) -> List<Finished> {
   var settled = List<Finished>()
   while runs.settle(now) is some(finished) { settled.push(finished) }
-
   settled
 }
