@@ -3,8 +3,8 @@ stet 55 sha384:26ddffcae810c9e652173bd82c143449b901fbec22662ef3d37be99e9c436ea6b
 // All that this program may access. If its code needs more, stet check says what to add.
 limits src/main.stet
   // It only changes its own folders in $TMPDIR. But a list of folders would refuse a $TMPDIR or an
-  // --in that's a link below /tmp, as in a CI job's workspace.
+  // --in that's a link below /tmp, as in a CI build's workspace.
   may edit anything
   may run anything
-  only src/job, src/runner may use programs
-  only src/job, src/runner, src/scratch may use files
+  only src/detach, src/runner may use programs
+  only src/detach, src/runner, src/scratch may use files

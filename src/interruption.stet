@@ -1,11 +1,11 @@
 // Looks for the signals and suspensions that keep a run from counting.
 import sockets { SignalQueue }
 import tasks
-import ./job
+import ./detach
 import ./outcome { Outcome }
 import ./signals
 
-// A shutdown or a canceled CI job signals every process, and may reach the test this much sooner.
+// A shutdown or a canceled CI build signals every process, and may reach the test this much sooner.
 pub const signal_lag = 200ms
 
 pub fn was_stopped_by_signal(ran: Outcome) -> Bool {
@@ -27,7 +27,7 @@ pub fn was_suspended(resumes: SignalQueue) -> Bool {
   claim last SignalQueue.next returned none
 
   var has_come = false
-  while resumes.next(wait: if job.is_suspended() { forever } else { 0s }) is not none {
+  while resumes.next(wait: if detach.is_original_suspended() { forever } else { 0s }) is not none {
     has_come = true
   }
 

@@ -4,7 +4,7 @@ import io
 import sockets { SignalQueue }
 import system
 import tasks
-import ./job
+import ./detach
 import ./plan { Budget, Plan }
 import ./progress
 import ./rate { Rate }
@@ -82,7 +82,7 @@ const trouble_code: u8 = 2
 claim never uses runner.run_once except [replay.run_unless_interrupted, worker.work]
 
 // A process that has a terminal never starts a run, which would share it.
-claim before runner.run_once { job.has_terminal returned false }
+claim before runner.run_once { detach.has_terminal returned false }
 
 table exit_code_of(verdict: Verdict) -> u8 {
   :acceptable   => 0
@@ -185,7 +185,7 @@ fn run_replay(options: Replay, resumes: SignalQueue) -> u8 {
 }
 
 fn run(command: Flaky, resumes: SignalQueue) -> u8 {
-  if job.has_terminal() { return job.run_copy(resumes) }
+  if detach.has_terminal() { return detach.run_copy(resumes) }
   match command {
     :measure(options) => run_measure(options, resumes)
     :replay(options) => run_replay(options, resumes)
@@ -193,7 +193,7 @@ fn run(command: Flaky, resumes: SignalQueue) -> u8 {
 }
 
 fn announce_stop(command: Flaky) {
-  if job.is_copy() { return }  // The job has said so.
+  if detach.is_copy() { return }  // The original has said so.
   if command is :measure(_) { progress.clear() }
   progress.note_stopping()
 }

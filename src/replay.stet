@@ -3,7 +3,7 @@ import io
 import sockets { SignalQueue }
 import tasks
 import ./interruption { is_canceled, is_long_wait, wait_for_late_signal, was_suspended }
-import ./job
+import ./detach
 import ./outcome { Outcome }
 import ./runner { Test }
 import ./seeds { Seed }
@@ -38,7 +38,7 @@ pub fn run(
     }
 
     // Nothing is shown during Ctrl-Z.
-    while job.is_suspended() and tasks.sleep(resume_poll) is :woke {}
+    while detach.is_original_suspended() and tasks.sleep(resume_poll) is :woke {}
 
     started = Clock.monotonic()
     on_output(chunk) catch e {

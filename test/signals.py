@@ -25,7 +25,7 @@ def wait_until(condition):
 
 
 def restore_signals():
-    # A shell ignores these in a background job, and the program would inherit that.
+    # A shell ignores these for a background command, and the program would inherit that.
     for number in signal.SIGINT, signal.SIGQUIT, signal.SIGHUP:
         signal.signal(number, signal.SIG_DFL)
 

@@ -1,5 +1,5 @@
 #!/usr/bin/env python3
-# Types at an interactive shell on a real terminal, which runs the built program as a job.
+# Types at an interactive shell on a real terminal, which runs the built program.
 import os
 import pty
 import select
@@ -196,7 +196,7 @@ with new_shell("suspended-replay") as shell:
     expect_text(shell.enter("fg\n"), "last words\r\nflaky: interrupted")
     shell.expect_exit_code(2)
 
-# A suspended job can be killed, and still reports.
+# A suspended measurement can be killed, and still reports.
 with new_shell("suspended-killed") as shell:
     shell.start(MEASURE, held_run=2)
     expect_text(shell.enter("\x1a"), "Stopped")

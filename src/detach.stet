@@ -2,8 +2,8 @@
 //
 // A child shares its parent's terminal unless it starts a session, and `exec` can't start one for a
 // child whose leftovers are to be killed. So on a terminal, the process that the shell started, the
-// job, only stands in for a copy of this program. That copy does the work in a new session, just as
-// it would in CI.
+// original, only stands in for a copy of this program. That copy does the work in a new session,
+// just as it would in CI.
 import exec
 import io
 import sockets { SignalQueue }
@@ -11,7 +11,7 @@ import system
 import tasks
 import unix
 
-// By this name, the copy knows that its parent is the job.
+// By this name, the copy knows that its parent is the original.
 const copy_name = "flaky (no terminal)"
 
 pub data CannotCopy { reason: system.FsError }
@@ -76,9 +76,9 @@ fn wait_for_copy(child: exec.Child, resumes: SignalQueue) -> exec.StopResult {
 
 pub fn is_copy() -> Bool { Process.program_name() == :ok(copy_name) }
 
-// Whether this is the copy, and the job is stopped, as by Ctrl-Z. The copy isn't stopped with it,
-// so it has to wait by itself. It's sent SIGCONT when the job resumes.
-pub fn is_suspended() -> Bool {
+// Whether this is the copy, and the original is stopped, as by Ctrl-Z. The copy isn't stopped with
+// it, so it has to wait by itself. It's sent SIGCONT when the original resumes.
+pub fn is_original_suspended() -> Bool {
   if not is_copy() { return false }
 
   // If there's no telling, as after a cancel, it's better to go on than to wait for ever.
