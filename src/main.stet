@@ -140,7 +140,6 @@ fn run_measure(options: Measure, resumes: SignalQueue) -> u8 {
     arguments: options.arguments.texts(),
     start_in: options.start_in?.path(),
     timeout: options.timeout,
-    runs_alone: options.jobs == 1,
     excuses: options.excuses.map(given => system.raw_name_bytes(given.text())),
   }
 

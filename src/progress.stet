@@ -23,7 +23,7 @@ pub fn update(runs: Schedule, settled: [Finished]) {
 fn show(runs: Schedule) {
   counted = runs.counted
   to_accept = counted.sprt.passes_to_accept()
-  going = if runs.job_count() == 1 { "" } else { ", {runs.going()} going" }
+  going = if runs.has_one_job() { "" } else { ", {runs.going()} going" }
   draw(
     "run {counted.runs() + 1} of {counted.sprt.budget}: {counted.failures()} failed, {to_accept} more to pass{going}"
   )

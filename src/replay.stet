@@ -80,7 +80,7 @@ fn run_unless_interrupted(
   // A test that didn't start gets no result.
   claim if runner.run_once failed _ { fails or result is :interrupted }
 
-  ran = runner.run_once(test_to_run, seed, 1, () => {
+  ran = runner.run_once(test_to_run, seed, job_number: 1, has_one_job: true, () => {
     _ = tasks.sleep(forever)
   }, on_output) catch e {
     // Canceling the task also makes its file calls fail, which isn't worth reporting.

@@ -89,7 +89,7 @@ fn runs_line(counted: Tally) -> Text {
 }
 
 fn job_lines(runs: Schedule) -> List<Text> {
-  if runs.job_count() == 1 { return [] }
+  if runs.has_one_job() { return [] }
   var lines: List<Text> = ["  Measured with --jobs {runs.job_count()}."]
   if runs.counted.failures() > 0 {
     lines.push("  Runs that share a port, a file or a busy machine can fail each other.")

@@ -14,7 +14,6 @@ pub data Test {
   arguments: List<Text>,
   start_in: Path?,  // With none, a run starts in its fresh folder.
   timeout: Duration,
-  runs_alone: Bool = true,
   // A run that gives up with one of these in its output hasn't failed.
   excuses: List<List<u8>> = [],
 }
@@ -59,6 +58,7 @@ pub fn run_once<E>(
   test_to_run: Test,
   seed: Seed,
   job_number: JobNumber,
+  has_one_job: Bool,
   wait_for_stop: concurrent fn(),
   on_output: fn([u8]) fails E,
 ) -> Outcome {
@@ -114,11 +114,18 @@ pub fn run_once<E>(
   }
 
   var tail = List<u8>()
-  (status, folder) = run_in_fresh_folder(test_to_run, seed, job_number, wait_for_stop, chunk => {
-    on_output(chunk)
-    tail.extend(chunk)
-    if tail.size > 2 * kept_output_bytes { tail.remove_range(0, kept_output_bytes / 2) }
-  }) catch io.Error(problem) {
+  (status, folder) = run_in_fresh_folder(
+    test_to_run,
+    seed,
+    job_number,
+    has_one_job,
+    wait_for_stop,
+    chunk => {
+      on_output(chunk)
+      tail.extend(chunk)
+      if tail.size > 2 * kept_output_bytes { tail.remove_range(0, kept_output_bytes / 2) }
+    },
+  ) catch io.Error(problem) {
     fail CannotStart.folder(problem)
   }
 
@@ -182,14 +189,14 @@ fn run_in_fresh_folder<E>(
   test_to_run: Test,
   seed: Seed,
   job_number: JobNumber,
+  has_one_job: Bool,
   wait_for_stop: concurrent fn(),
   on_output: fn([u8]) fails E,
 ) -> (exec.ExitStatus, Text) {
   arguments = test_to_run.arguments.map(argument => argument.replace("\{seed}", "{seed}"))
   command = exec.any_program(locate(test_to_run.program), arguments)
 
-  // A removal that blocked would leave other runs' output unread, while their time ran out.
-  scratch.with_folder(may_block: test_to_run.runs_alone, fresh => {
+  scratch.with_folder(has_one_job, fresh => {
     folder = scratch.short_path(fresh)
     var env: List<exec.Variable> = [
       exec.Variable { name: "FLAKY_SEED", value: "{seed}" },

@@ -26,7 +26,7 @@ fn run_check(excuse: Str? = none) -> Outcome {
     excuses: if excuse is some(text) { [copy text.bytes] } else { [] },
   }
 
-  run_once(check, 7, 3, () => { _ = tasks.sleep(forever) }, _ => {})
+  run_once(check, 7, 3, has_one_job: true, () => { _ = tasks.sleep(forever) }, _ => {})
 }
 
 fn outcome_with(script: Script, excuse: Str? = none) -> Text {

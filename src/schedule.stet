@@ -115,6 +115,7 @@ fn Schedule.is_cut_off(self, place: Size) -> Bool {
 pub fn Schedule.is_decided(self) -> Bool { @outlook.is_decided() }
 
 pub fn Schedule.job_count(self) -> Size { @jobs.size }
+pub fn Schedule.has_one_job(self) -> Bool { @job_count() == 1 }
 pub fn Schedule.going(self) -> Size { @jobs.count(job => job is :going(_, _)) }
 pub fn Schedule.excused(self) -> Int { @excuses.values().sum() }
 

@@ -18,17 +18,18 @@ const owner_rights = 0o700
 // "tmp" and 11 digits, since digits never split a group of failures or spell a complaint.
 const lowest_number = 10_000_000_000
 
-// Calls `f` with an empty private folder, and then removes it, even after a cancel. Unless
-// `may_block`, other tasks go on during the removal, which makes a quick run about an eighth
-// slower.
-pub fn with_folder<T: Owned, E>(may_block: Bool = true, f: fn(Path) -> T fails E | io.Error) -> T {
+// Calls `f` with an empty private folder, and then removes it, even after a cancel.
+pub fn with_folder<T: Owned, E>(
+  has_one_job: Bool = true,
+  f: fn(Path) -> T fails E | io.Error,
+) -> T {
   folder = make_folder()
   result = f(folder) catch e {
-    remove(folder, may_block)
+    remove(folder, has_one_job)
     fail e
   }
 
-  remove(folder, may_block)
+  remove(folder, has_one_job)
   result
 }
 
@@ -55,17 +56,19 @@ fn make_folder() -> Path {
   }
 }
 
-fn remove(path: Path, may_block: Bool) {
-  is_gone = try_to_remove(path, may_block)
+fn remove(path: Path, has_one_job: Bool) {
+  is_gone = try_to_remove(path, has_one_job)
     or (tasks.is_canceled()
-      and tasks.uncanceled(time_after_cancel, () => try_to_remove(path, may_block)))
+      and tasks.uncanceled(time_after_cancel, () => try_to_remove(path, has_one_job)))
 
   if not is_gone { Log.line("couldn't remove the scratch folder {path}") }
 }
 
 // Returns whether it's gone.
-fn try_to_remove(path: Path, may_block: Bool) -> Bool {
-  if may_block {
+fn try_to_remove(path: Path, has_one_job: Bool) -> Bool {
+  // With more jobs, a removal that blocked would leave other runs' output unread while their time
+  // ran out. But letting other tasks go on makes a quick run about an eighth slower.
+  if has_one_job {
     remove_even_if_locked(path) catch _ { return false }
     return true
   }

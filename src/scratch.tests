@@ -76,7 +76,7 @@ test "whatever a run's folder leads to is left as it was, and what the run locke
     []
   }
 
-  (run_folder, outside) = with_folder(may_block: each(true, false), folder => {
+  (run_folder, outside) = with_folder(has_one_job: each(true, false), folder => {
     reached = reach_outside(folder, route)
     file_details.chmod(reached, mode)
     for name in locked_names {

@@ -24,11 +24,11 @@ pub fn repeat(test_to_run: Test, edit runs: Schedule, resumes: SignalQueue) {
   }
 
   // Every run is of the test that was asked for, and only `take_in` counts any.
-  claim before runner.run_once(started, _, _, _, _) { identical(started, test_to_run) }
+  claim before runner.run_once(started) { identical(started, test_to_run) }
   claim never uses runner.run_once except [worker.work]
   claim never uses Schedule.settle except [take_in]
 
-  job_count = runs.job_count()
+  (job_count, has_one_job) = (runs.job_count(), runs.has_one_job())
   Queue<Run>.new(job_count).with_handle(orders => {
     Queue<News>.new(job_count).with_handle(news => {
       // Nothing is put in this one. Closing it stops the runs, and unlike a cancel, leaves the
@@ -36,7 +36,10 @@ pub fn repeat(test_to_run: Test, edit runs: Schedule, resumes: SignalQueue) {
       Queue<Bool>.new(1).with_handle(stop => {
         _ = tasks.all(
           () => direct(test_to_run, edit runs, orders, news, stop, resumes),
-          () => tasks.each_index(job_count, _ => worker.work(test_to_run, orders, news, stop)),
+          () => tasks.each_index(
+            job_count,
+            _ => worker.work(test_to_run, has_one_job, orders, news, stop),
+          ),
         )
 
         progress.clear()
@@ -77,11 +80,10 @@ fn direct(
     while runs.start() is some(run) { hand_out(orders, run) }
 
     // A standard error that's full blocks every task, so nobody reads the runs' output, just as in
-    // a suspension. A run that goes alone hasn't begun yet.
+    // a suspension. With one job, its run hasn't begun yet.
     started = Clock.monotonic()
     progress.update(runs, settled)
-    if not test_to_run.runs_alone
-        and is_long_wait(Clock.monotonic() - started, test_to_run.timeout) {
+    if not runs.has_one_job() and is_long_wait(Clock.monotonic() - started, test_to_run.timeout) {
       runs.suspend()
     }
 

@@ -25,12 +25,13 @@ pub fn wait_for_news(
 // Carries out one order at a time, until there are no more.
 pub fn work(
   test_to_run: Test,
+  has_one_job: Bool,
   orders: fn(take Request<Run>) -> Response<Run>,
   news: fn(take Request<News>) -> Response<News>,
   stop: concurrent fn(take Request<Bool>) -> Response<Bool>,
 ) {
   // Each order is carried out once, and what's sent back is what came of it.
-  claim before carry_out(_, run, _) {
+  claim before carry_out(_, run) {
     last next_order returned some(ordered)
       and ordered == run
       and carry_out.calls.size + 1 == next_order.calls.size
@@ -40,14 +41,19 @@ pub fn work(
   claim send.calls.size == carry_out.calls.size
 
   while next_order(orders) is some(run) {
-    send(news, carry_out(test_to_run, run, () => { _ = queue.pop(stop) }))
+    send(news, carry_out(test_to_run, run, has_one_job, () => { _ = queue.pop(stop) }))
   }
 }
 
-fn carry_out(test_to_run: Test, run: Run, wait_for_stop: concurrent fn()) -> News {
+fn carry_out(
+  test_to_run: Test,
+  run: Run,
+  has_one_job: Bool,
+  wait_for_stop: concurrent fn(),
+) -> News {
   // The run gets its own seed and job number, and its result is sent back under those.
   claim runner.run_once.calls.size == 1
-  claim before runner.run_once(_, seed, job_number, _, _) {
+  claim before runner.run_once(_, seed, job_number) {
     seed == run.seed and job_number == run.job_number
   }
 
@@ -57,7 +63,14 @@ fn carry_out(test_to_run: Test, run: Run, wait_for_stop: concurrent fn()) -> New
     :not_started(sent, _) => sent == run and runner.run_once failed _
   }
 
-  ran = runner.run_once(test_to_run, run.seed, run.job_number, wait_for_stop, _ => {}) catch e {
+  ran = runner.run_once(
+    test_to_run,
+    run.seed,
+    run.job_number,
+    has_one_job,
+    wait_for_stop,
+    _ => {},
+  ) catch e {
     return :not_started(run, e)
   }
 
