@@ -1,13 +1,13 @@
 // Runs the test once, in a fresh folder, and leaves none of its files or processes behind.
-import cores
 import exec
 import io
 import system
 import tasks
-import ./clues
-import ./outcome { Ending, Outcome }
+import ./judge
+import ./outcome { Outcome }
 import ./scratch
 import ./seeds { Seed }
+import ./tail { Tail }
 
 pub data Test {
   program: Setting,
@@ -49,9 +49,6 @@ const grace = 2s
 
 // How long what a test left running has to finish, such as a helper that's logging its last lines.
 fn time_for_leftovers(timeout: Duration) -> Duration { min(500ms, timeout / 10) }
-
-// A test may print without end, so only this much is searched for clues and for excuses.
-const kept_output_bytes = 1 << 20
 
 // If `wait_for_stop` returns, the run is interrupted as by a cancel, but its cleanup isn't.
 pub fn run_once<E>(
@@ -102,7 +99,7 @@ pub fn run_once<E>(
   }
 
   // Only a run that gave up is excused, and only by the test's own excuses.
-  claim before outcome_of(_, _, _, excuses) { excuses == test_to_run.excuses }
+  claim before judge.outcome_of(_, _, _, excuses) { excuses == test_to_run.excuses }
   claim if succeeds and result is :excused(_) {
     not test_to_run.excuses.is_empty()
       and last run_in_fresh_folder returned (status, _)
@@ -110,10 +107,10 @@ pub fn run_once<E>(
   }
 
   claim if succeeds {
-    last outcome_of returned some(found) and identical(found, result)
+    last judge.outcome_of returned some(found) and identical(found, result)
   }
 
-  var tail = List<u8>()
+  var output = Tail.new()
   (status, folder) = run_in_fresh_folder(
     test_to_run,
     seed,
@@ -122,66 +119,16 @@ pub fn run_once<E>(
     wait_for_stop,
     chunk => {
       on_output(chunk)
-      tail.extend(chunk)
-      if tail.size > 2 * kept_output_bytes { tail.remove_range(0, kept_output_bytes / 2) }
+      output.add(chunk)
     },
   ) catch io.Error(problem) {
     fail CannotStart.folder(problem)
   }
 
-  outcome_of(status, tail, folder, test_to_run.excuses) else {
+  judge.outcome_of(status, output, folder, test_to_run.excuses) else {
     reason = if status is :failed(cause) { some(cause) } else { none }
     fail CannotStart.program(copy Str(test_to_run.program), test_to_run.start_in?.display(), reason)
   }
-}
-
-// A line that the limit cuts in two would look like a different complaint each time.
-fn last_lines(output: [u8]) -> [u8] {
-  if output.size <= kept_output_bytes { return output }
-  kept = output.last_items(kept_output_bytes)
-  if output[output.size - kept.size - 1] == '\n' { return kept }
-  (cut_line, rest) = kept.cut('\n')
-  if rest is some(lines) and not lines.is_empty() { lines } else { cut_line }
-}
-
-// Returns none if the test didn't start.
-fn outcome_of(status: exec.ExitStatus, output: [u8], folder: Str, excuses: [List<u8>]) -> Outcome? {
-  // Only exit code 0 passes, and a hang is a failure.
-  claim (result is some(:passed)) == (status is :exited(0))
-  claim if status is :timed_out | :needs_terminal { result is some(:failed(_)) }
-  claim if status is :canceled { result is some(:interrupted) }
-
-  // A run that gives up is excused if any text is in the last MiB of its output, and fails if not.
-  claim if status is :killed(_) or (status is :exited(code) and code != 0) {
-    if excuses.any(text => output.last_items(1_048_576).contains(text)) {
-      result is some(:excused(_))
-    } else {
-      result is some(:failed(_))
-    }
-  }
-
-  // However it ended, a run whose output has none of the texts isn't excused.
-  claim if result is some(:excused(_)) { excuses.any(text => output.contains(text)) }
-
-  ending: Ending = match status {
-    :exited(0) => return :passed
-    :exited(code) => :exited(code)
-    :killed(signal) => :killed(signal)
-    // A run has no terminal, but may stop itself with a terminal's signal.
-    :timed_out | :needs_terminal => :hung
-    :canceled | :failed(:canceled) => return :interrupted
-    :not_runnable | :failed(_) => return none
-    :too_large => panic("the output has no limit")
-  }
-
-  has_excuse = excuses.any(text => output.last_items(kept_output_bytes).contains(text))
-  if has_excuse and ending is not :hung { return :excused(ending) }
-
-  // A long output takes a tenth of a second, and other runs mustn't time out behind many of those.
-  lines = last_lines(output)
-  failure =
-    tasks.uncanceled(forever, () => cores.compute(() => clues.diagnose(ending, lines, folder)))
-  :failed(failure else panic("nothing cuts it short"))
 }
 
 // Returns how the run ended, and the name that its folder had.

@@ -3,6 +3,7 @@ import exec { FakeExec, FakeStreams, Script, Scripts }
 import file_details
 import system { Disks, FakeDisk, FakeEnv }
 import unix { FakeProcess }
+import ./clues
 
 fn disk() -> FakeDisk {
   var fake = FakeDisk.new()
