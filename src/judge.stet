@@ -2,7 +2,7 @@
 import cores
 import exec
 import tasks
-import ./clues
+import ./complaints
 import ./outcome { Ending, Outcome }
 import ./tail { Tail }
 
@@ -47,6 +47,6 @@ pub fn outcome_of(
   // A long output takes a tenth of a second, and other runs mustn't time out behind many of those.
   lines = output.whole_lines()
   failure =
-    tasks.uncanceled(forever, () => cores.compute(() => clues.diagnose(ending, lines, folder)))
+    tasks.uncanceled(forever, () => cores.compute(() => complaints.diagnose(ending, lines, folder)))
   :failed(failure else panic("nothing cuts it short"))
 }

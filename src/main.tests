@@ -527,7 +527,7 @@ table heading_of(kind: Kind) -> Str? {
 fn groups_in(printed: Str) -> Map<Text, List<Text>> {
   var groups = Map<Text, List<Text>>()
   for paragraph in printed.split_text("\n\n") {
-    [first, clue, ..] = paragraph.lines() else continue
+    [first, complaint, ..] = paragraph.lines() else continue
     if not first.starts_with("Failure ") { continue }
     (ending, times) = (first.cut_text(": ").1 else "").cut_text(", in ")
     var seeds = List<Text>()
@@ -536,7 +536,7 @@ fn groups_in(printed: Str) -> Map<Text, List<Text>> {
     }
 
     expect times == seeds.size.with_noun("run", "runs")
-    expect groups.put("{ending} {clue.trim()}", seeds) is none
+    expect groups.put("{ending} {complaint.trim()}", seeds) is none
   }
 
   groups

@@ -1,5 +1,6 @@
 // What came of one run.
 import unix
+import ./excerpt { Excerpt }
 
 pub type Outcome = passed | failed(Failure) | interrupted | excused(Ending)
 
@@ -8,9 +9,7 @@ pub type Ending = exited(Int) | killed(Int) | hung
 // Failures with equal symptoms are counted as the same way of failing.
 pub data Symptom { ending: Ending, fingerprint: Text }
 
-// `clues` are the lines of output that seem to say what went wrong, less `left_out` from their
-// middle.
-pub data Failure { symptom: Symptom, clues: List<Text>, left_out: Size = 0 }
+pub data Failure { symptom: Symptom, excerpt: Excerpt }
 
 // An interrupted or excused run has neither passed nor failed.
 pub fn Outcome.is_failure(self) -> Bool? {

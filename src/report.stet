@@ -1,6 +1,5 @@
 // The report that's printed at the end.
 import shlex
-import ./clues
 import ./plan { Plan }
 import ./runner { Test }
 import ./schedule { Schedule }
@@ -126,13 +125,7 @@ fn streak_lines(counted: Tally) -> List<Text> {
 }
 
 fn group_lines(group: Group) -> List<Text> {
-  var lines = group.clues.map(clue => "  | {clue}")
-  if lines.is_empty() { lines.push("  It printed nothing.") }
-  if group.left_out > 0 {
-    more = group.left_out.with_noun("more complaint", "more complaints")
-    lines.insert(clues.clues_at_each_end, "  ({more})")
-  }
-
+  var lines = group.excerpt.lines()
   for seeds in group.seeds.chunks(seeds_per_line) {
     lines.push("  Seeds: {seeds.map(seed => "{seed}").join(" ")}")
   }

@@ -1,3 +1,4 @@
+import ./complaints
 import ./outcome { Outcome }
 import ./rate { percent }
 import ./seeds { Seeds }
@@ -17,8 +18,10 @@ fn report_of(acceptable: Int, unacceptable: Int, results: Str) -> Text {
   for index, letter in results.bytes {
     run = runs.start() else panic("the results go past the verdict")
     result: Outcome = match letter {
-      'H' => :failed(clues.diagnose(:hung, "", "/scratch"))
-      'F' => :failed(clues.diagnose(:exited(1), "error: run {index + 1} lost\nbye", "/scratch"))
+      'H' => :failed(complaints.diagnose(:hung, "", "/scratch"))
+      'F' => :failed(
+        complaints.diagnose(:exited(1), "error: run {index + 1} lost\nbye", "/scratch")
+      )
       'E' => :excused(:exited(1))
       else => :passed
     }

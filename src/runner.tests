@@ -3,7 +3,7 @@ import exec { FakeExec, FakeStreams, Script, Scripts }
 import file_details
 import system { Disks, FakeDisk, FakeEnv }
 import unix { FakeProcess }
-import ./clues
+import ./complaints
 
 fn disk() -> FakeDisk {
   var fake = FakeDisk.new()
@@ -36,7 +36,8 @@ fn outcome_with(script: Script, excuse: Str? = none) -> Text {
     :passed => "passed"
     :interrupted => "interrupted"
     :excused(ending) => "excused: {ending.describe()}"
-    :failed(failure) => "{failure.symptom.ending.describe()}: {failure.clues.join("|")}"
+    :failed(failure) =>
+      "{failure.symptom.ending.describe()}: {failure.excerpt.complaints.join("|")}"
   }
 }
 
@@ -63,7 +64,7 @@ test "the end of a long output is what's searched" {
     == "exit code 1: late"
 }
 
-test "a complaint that the limit cuts in two isn't a clue" {
+test "a line that the limit cuts in two isn't a complaint" {
   flood = "retry after error\n".repeat(each(60_000, 150_000))
   last = "bye" + "!".repeat(each(0, 3, 6, 9, 12, 15))
   expect outcome_with(Script { steps: [:stdout(flood), :stdout(last)], code: 1 })
@@ -133,7 +134,7 @@ test "a folder's name splits no group, wherever it's printed" (entropy: u64) {
     each("error: no NAME", "error: no /x/NAME/db", "error: db_NAME_1", "NAME超时", "in NAME\nbye")
   symptoms = folders_in(:unset, entropy).map(folder => {
     name = folder.trim_prefix("/tmp/")
-    clues.diagnose(:hung, form.replace("NAME", name), folder).symptom
+    complaints.diagnose(:hung, form.replace("NAME", name), folder).symptom
   })
 
   expect Set.of(symptoms).size == 1

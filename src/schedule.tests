@@ -1,4 +1,4 @@
-import ./clues
+import ./complaints
 import ./rate { percent }
 
 const now = MonotonicTime.distant_past()
@@ -19,7 +19,7 @@ fn strict_plan() -> Plan {
   Plan { ..plan_of(99), acceptable: percent(0), unacceptable: percent(10) }
 }
 
-fn failure(code: Int) -> Outcome { :failed(clues.diagnose(:exited(code), "", "/scratch")) }
+fn failure(code: Int) -> Outcome { :failed(complaints.diagnose(:exited(code), "", "/scratch")) }
 
 fn Schedule.start_all(edit self) -> List<Run> {
   var started = List<Run>()

@@ -1,11 +1,12 @@
 // The runs that have been counted, with the failures grouped by their symptoms.
+import ./excerpt { Excerpt }
 import ./outcome { Outcome, Symptom }
 import ./plan { Plan }
 import ./seeds { Seed }
 import ./sprt { Sprt }
 
-// The clues are those of the run with the first seed.
-pub data Group { clues: List<Text>, left_out: Size, seeds: List<Seed> = [] }
+// The excerpt is that of the run with the first seed.
+pub data Group { excerpt: Excerpt, seeds: List<Seed> = [] }
 
 pub type Tally {
   pub readonly sprt: Sprt,
@@ -67,7 +68,7 @@ pub fn Tally.record(edit self, seed: Seed, result_of_run: Outcome) {
     }
     :failed(failure) => {
       @sprt.record(true)
-      fresh = Group { clues: failure.clues, left_out: failure.left_out }
+      fresh = Group { excerpt: failure.excerpt }
       @groups.get_or_insert(failure.symptom, fresh).seeds.push(seed)
     }
   }

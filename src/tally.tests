@@ -2,7 +2,7 @@ import ./outcome { Ending, Failure }
 import ./rate { percent }
 
 fn failure(ending: Ending, line: Str) -> Outcome {
-  :failed(Failure { symptom: Symptom { ending, fingerprint: line }, clues: [line] })
+  :failed(Failure { symptom: Symptom { ending, fingerprint: line }, excerpt: Excerpt.of([line]) })
 }
 
 test "failures are grouped in the order they first came, and an interrupted run is left out" {

@@ -1,20 +1,22 @@
-fn clues_of(output: Str) -> List<Text> { diagnose(:exited(1), output, "/scratch/run").clues }
+fn shown_for(output: Str) -> List<Text> {
+  diagnose(:exited(1), output, "/scratch/run").excerpt.complaints
+}
 
 fn are_alike(a: Str, b: Str) -> Bool {
   diagnose(:exited(1), a, "/scratch/first").symptom
     == diagnose(:exited(1), b, "/scratch/second").symptom
 }
 
-expect clues_of("").is_empty()
-expect clues_of("starting\nno route\n\n") == ["no route"]
-expect clues_of("starting\nError: no route\nclosing\ndone") == ["Error: no route", "done"]
-expect clues_of("\u{1b}[1;31mFAIL\u{1b}[0m\tcart\r\n") == ["FAIL cart"]
-expect clues_of("10%\r50%\rstuck\n") == ["stuck"]
-expect clues_of("bell\u{7}") == ["bell\u{fffd}"]
-expect clues_of("can't open /scratch/run/db") == ["can't open $FLAKY_DIR/db"]
-expect clues_of("error 1\nerror 2\nerror 3") == ["error 3"]
+expect shown_for("").is_empty()
+expect shown_for("starting\nno route\n\n") == ["no route"]
+expect shown_for("starting\nError: no route\nclosing\ndone") == ["Error: no route", "done"]
+expect shown_for("\u{1b}[1;31mFAIL\u{1b}[0m\tcart\r\n") == ["FAIL cart"]
+expect shown_for("10%\r50%\rstuck\n") == ["stuck"]
+expect shown_for("bell\u{7}") == ["bell\u{fffd}"]
+expect shown_for("can't open /scratch/run/db") == ["can't open $FLAKY_DIR/db"]
+expect shown_for("error 1\nerror 2\nerror 3") == ["error 3"]
 
-test "the usual ways to complain are clues" {
+test "a line with any of the usual words for trouble is a complaint" {
   line = each(
     "Aborted",
     "Assertion x",
@@ -29,12 +31,12 @@ test "the usual ways to complain are clues" {
     "it timed out",
   )
 
-  expect clues_of("{line}\nbye") == [line, "bye"]
+  expect shown_for("{line}\nbye") == [line, "bye"]
 }
 
 test "the first six complaints are kept, and the last six" {
   lines = "abcdefghijklm".char_list().map(letter => "error {letter}")
-  expect clues_of(lines.join("\n")) == lines[..6] + lines[7..]
+  expect shown_for(lines.join("\n")) == lines[..6] + lines[7..]
 }
 
 test "what differs from run to run doesn't split a group" {
@@ -109,7 +111,7 @@ test "a name tells failures apart, with or without a number in it" {
   expect are_alike(form.replace("NAME", a), form.replace("NAME", b)) == (a == b)
 }
 
-test "so does a source line, as each language gives it" (a: u16, b: u16) {
+test "a source line tells failures apart, as each language gives it" (a: u16, b: u16) {
   form = each(
     "  File \"/app/cart.py\", line LINE, in total",
     "cart.py:LINE: in total",
@@ -124,31 +126,33 @@ test "so does a source line, as each language gives it" (a: u16, b: u16) {
     == (a == b)
 }
 
-test "neither a name's number nor a generated id does" (a: u64, b: u64) {
+test "neither a name's number nor a generated id tells failures apart" (a: u64, b: u64) {
   expect are_alike("worker{a} lost /x/TestCart{a}", "worker{b} lost /x/TestCart{b}")
   expect are_alike("no job {a.hex(16)} at 0x{a.hex(1)}", "no job {b.hex(16)} at 0x{b.hex(1)}")
   id = each("x7k2p", "web5d8f9z", "aB3xQ", "Zk9Lm2Qw", "qwe4rty", "01ARZ3NDEKTSV4RRFFQ69G5FAV")
   expect are_alike("no job {id}", "no job 7")
 }
 
-fn check_clues_are_short_and_safe(output: [u8]) {
-  clues = diagnose(:hung, output, "/scratch/run").clues
-  expect clues.size <= max_clues
-  expect clues.all(clue => clue.char_count() <= max_clue_bytes)
-  expect clues.all(clue => not clue.char_list().any(c => c.is_unsafe_to_print()))
+fn check_complaints_are_short_and_safe(output: [u8]) {
+  complaints = diagnose(:hung, output, "/scratch/run").excerpt.complaints
+  expect complaints.size <= 12
+  expect complaints.all(complaint => complaint.char_count() <= 300)
+  expect complaints.all(complaint => not complaint.char_list().any(c => c.is_unsafe_to_print()))
 }
 
-test "any bytes give clues that are short and safe to print" (output: List<u8>) {
-  check_clues_are_short_and_safe(output)
+test "any bytes give complaints that are short and safe to print" (output: List<u8>) {
+  check_complaints_are_short_and_safe(output)
 }
 
-test "so do pieces that the scanner looks for, in any order" (picks: List<u8>) {
+test "the pieces that the scanner looks for, in any order, give short and safe complaints" (
+  picks: List<u8>,
+) {
   pieces = ["\u{1b}", "[", "m", "\r", "\n", "tmp", ".", "rs", ":", "7", "é", " ", "error"]
-  check_clues_are_short_and_safe(picks.map(pick => pieces[Int(pick) % pieces.size]).join(""))
+  check_complaints_are_short_and_safe(picks.map(pick => pieces[Int(pick) % pieces.size]).join(""))
 }
 
-test "so does a flood of long complaints" {
-  check_clues_are_short_and_safe(List.filled_by(400, i => "error {"é".repeat(i)}\n").join(""))
+test "a flood of long complaints is shown short and safe" {
+  check_complaints_are_short_and_safe(List.filled_by(400, i => "error {"é".repeat(i)}\n").join(""))
 }
 
 // How test runners say that a test has started or passed.
@@ -193,7 +197,7 @@ test "passing tests change neither a failure's group nor what it shows" (lines: 
 
 test "the last line is a complaint even if it's a passing test's" {
   line = each(Passing.all).form.replace("NAME", "TestParseError")
-  expect clues_of("Error: no route\n{line}\n\n").size == 2
+  expect shown_for("Error: no route\n{line}\n\n").size == 2
 }
 
 test "a line that only resembles a passing test's is still a complaint" {
@@ -208,10 +212,10 @@ test "a line that only resembles a passing test's is still a complaint" {
     "test cart ... ok, and then an error",
   )
 
-  expect clues_of("{line}\nbye") == [line, "bye"]
+  expect shown_for("{line}\nbye") == [line, "bye"]
 }
 
-test "so is one that has a passing test's ending just where the search stops" {
+test "a line is still a complaint if it has a passing test's ending just where the search stops" {
   line = "error".pad_end(max_searched_bytes - "... ok".size, '!') + "... ok? No."
-  expect clues_of("{line}\nbye").size == 2
+  expect shown_for("{line}\nbye").size == 2
 }

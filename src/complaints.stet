@@ -1,15 +1,10 @@
-// Finds the lines of a failed run's output that say what went wrong, and a fingerprint of them that
-// leaves out what differs from run to run.
+// Finds a failed run's complaints, which are the lines of its output that seem to say what went
+// wrong, and a fingerprint of them that leaves out what differs from run to run.
 import codec
 import printf
 import sha256
+import ./excerpt { Excerpt }
 import ./outcome { Ending, Failure, Symptom }
-
-// An exception comes before its trace, and a test runner sums up at the end. So the clues are the
-// first and last complaints, and the start of each.
-pub const clues_at_each_end = 6
-const max_clues = 2 * clues_at_each_end
-const max_clue_bytes = 300
 
 // A fingerprint is cut by words, since a longer number would move a cut by bytes to another word.
 const max_searched_bytes = 4096
@@ -38,29 +33,46 @@ const temporary_name_bytes =
 
 const escape: u8 = 0x1b
 
-// The last line is a complaint too, and of several that are alike, only the last counts. `folder`
-// is the run's fresh folder.
+// Complaints are alike if they have the same `stable_words`.
+data Distinct { lines: List<Text>, stable_words: Set<Text> }
+
+// `folder` is the run's fresh folder.
 pub fn diagnose(ending: Ending, output: [u8], folder: Str) -> Failure {
   claim result.symptom.ending == ending
 
-  var clues = List<Text>(), keys = Set<Text>()
-  for raw_line in reverse output.utf8_lossy().replace(folder, "$FLAKY_DIR").lines() {
+  distinct = without_repeats(complaints_in(output.utf8_lossy().replace(folder, "$FLAKY_DIR")))
+  symptom = Symptom { ending, fingerprint: fingerprint_of(distinct.stable_words) }
+  Failure { symptom, excerpt: Excerpt.of(distinct.lines) }
+}
+
+// The last line is always one.
+fn complaints_in(output: Str) -> List<Text> {
+  var found = List<Text>()
+  for raw_line in reverse output.lines() {
     whole_line = tidy(raw_line)
     line = printf.replace_control_chars(whole_line.first_bytes(max_searched_bytes))
-    counts = clues.is_empty() or (is_complaint(line) and not is_passing_test(whole_line))
-    if line.is_empty() or not counts { continue }
-    if keys.add(stable_words(line)) { clues.push(line.first_bytes(max_clue_bytes)) }
+    counts = found.is_empty() or (is_complaint(line) and not is_passing_test(whole_line))
+    if counts and not line.is_empty() { found.push(line) }
   }
 
-  clues.reverse()
-  left_out = max(clues.size - max_clues, 0)
-  if left_out > 0 {
-    clues.remove_range(clues_at_each_end, clues_at_each_end + left_out)
+  found.reverse()
+  found
+}
+
+// Of several that are alike, only the last is kept.
+fn without_repeats(take complaints: List<Text>) -> Distinct {
+  var lines = List<Text>(), seen = Set<Text>()
+  while complaints.pop() is some(line) {
+    if seen.add(stable_words(line)) { lines.push(line) }
   }
 
-  // Threads may complain in either order. It's a digest so that no group has to keep a MiB.
-  fingerprint = codec.hex(sha256.sha256(keys.keys().sorted().join("\n")))
-  Failure { symptom: Symptom { ending, fingerprint }, clues, left_out }
+  lines.reverse()
+  Distinct { lines, stable_words: seen }
+}
+
+// Threads may complain in either order. It's a digest so that no group has to keep a MiB.
+fn fingerprint_of(complaints: Set<Text>) -> Text {
+  codec.hex(sha256.sha256(complaints.keys().sorted().join("\n")))
 }
 
 // Returns what a terminal would be left showing of the line, without its indent or colors.
