@@ -93,7 +93,7 @@ table exit_code_of(verdict: Verdict) -> u8 {
 fn run_measure(options: Measure, resumes: SignalQueue) -> u8 {
   // The runs are judged by the rates, the risks and the budget that the user gave, and the report
   // names those same ones.
-  claim before report.write(asked, runs) {
+  claim before report.render(asked, runs) {
     asked.acceptable == options.acceptable
       and asked.unacceptable == options.unacceptable
       and asked.alpha == options.alpha
@@ -115,10 +115,10 @@ fn run_measure(options: Measure, resumes: SignalQueue) -> u8 {
   claim never uses runner.run_once except [session.repeat]
 
   // Whether they reach a verdict or are interrupted, they're reported.
-  claim after session.repeat returned _ { report.write called }
+  claim after session.repeat returned _ { report.render called }
 
   // The exit code has the verdict that was reported, or else says that there was trouble.
-  claim result == 2 or any report.write(_, runs) returned _ {
+  claim result == 2 or any report.render(_, runs) returned _ {
     match runs.counted.sprt.verdict() {
       some(:acceptable) => result == 0
       some(:unacceptable) => result == 1
@@ -151,7 +151,7 @@ fn run_measure(options: Measure, resumes: SignalQueue) -> u8 {
 
   // The advice repeats the user's arguments, which needn't be UTF-8.
   advice = system.raw_name_bytes(report.advice(test_to_run, runs))
-  text = concat([report.write(asked, runs), advice])
+  text = concat([report.render(asked, runs), advice])
 
   // The runs so far are reported after a signal too.
   tasks.uncanceled(forever, () => io.write_stdout(text)) catch e {

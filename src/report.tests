@@ -31,7 +31,7 @@ fn report_of(acceptable: Int, unacceptable: Int, results: Str) -> Text {
     seeds.push("{run.seed}")
   }
 
-  var text = write(asked, runs)
+  var text = render(asked, runs)
   for index, seed in seeds { text = text.replace(seed, "{index + 1}") }
   text
 }
