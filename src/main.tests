@@ -5,6 +5,7 @@ import sim
 import tasks
 import unix
 import server/scenarios { CommandResult, becomes_true, run_command, start_command }
+import ./helpers { variable_of }
 
 with scenarios
 
@@ -19,7 +20,7 @@ fn with_tool(scene: fn()) {
   })
 }
 
-fn seed_of_run(index: Int) -> Text { Exec.start_settings[index].env[0].value }
+fn seed_of_run(index: Int) -> Text { variable_of(Exec.start_settings[index], "FLAKY_SEED") }
 
 test "a test that keeps passing is acceptable, and isn't run once more than it takes" {
   with_tool(() => {
@@ -261,7 +262,7 @@ fn is_folder(path: Str) -> Bool {
 
 // Puts a file in a run's folder, by default the latest's, and returns the folder.
 fn use_folder(run: Int? = none) -> Text {
-  folder = copy Exec.start_settings[run else Exec.calls.size - 1].env[1].value
+  folder = variable_of(Exec.start_settings[run else Exec.calls.size - 1], "FLAKY_DIR")
   scenarios.write_file("{folder}/deep/file", "")
   expect is_folder(folder)
   folder
@@ -646,7 +647,7 @@ fn start_runs(options: Str, scripts: [Script]) -> scenarios.HostProcess {
 }
 
 fn is_cleared_up() -> Bool {
-  Exec.start_settings.all(start => not is_folder(start.env[1].value))
+  Exec.start_settings.all(start => not is_folder(variable_of(start, "FLAKY_DIR")))
 }
 
 test "eight jobs take an eighth of the time, and start no run that can't be counted" {
@@ -850,7 +851,7 @@ test "a slow removal holds up its own job, and no other run" {
     scenarios.set_disk_fault(:stalled("{folder}/deep"))
     _ = tasks.sleep(100s)
     expect Exec.calls.size == 18
-    expect Exec.start_settings[1..].all(start => start.env[3].value == "2")
+    expect Exec.start_settings[1..].all(start => variable_of(start, "FLAKY_JOB") == "2")
 
     scenarios.set_disk_fault(:ok)
     expect process.wait_for_exit(1h) == 0 and is_cleared_up()
@@ -892,8 +893,9 @@ test "with any jobs, a measurement counts the runs that a plain model does" (
 
     // A run is going for as long as it has its folder.
     while process.wait_for_exit(500ms) is none {
-      going = Exec.start_settings.filter(start => is_folder(start.env[1].value))
-      numbers = going.map(start => start.env[3].value.to_int() else panic("it's a number"))
+      going = Exec.start_settings.filter(start => is_folder(variable_of(start, "FLAKY_DIR")))
+      numbers =
+        going.map(start => variable_of(start, "FLAKY_JOB").to_int() else panic("it's a number"))
       expect Set.of(numbers).size == going.size and numbers.all(number => 1 <= number <= jobs)
     }
 

@@ -1,16 +1,6 @@
+import ./helpers { plan_of }
 import ./plan { Plan }
-import ./rate { percent }
 import ./sprt { Sprt }
-
-fn plan_of(acceptable: Int, unacceptable: Int, risk: Int, budget: Int) -> Plan {
-  Plan {
-    acceptable: percent(acceptable),
-    unacceptable: percent(unacceptable),
-    alpha: percent(risk),
-    beta: percent(risk),
-    budget,
-  }
-}
 
 // Each letter is a run: a dot passed, F failed and ? hasn't ended.
 fn can_start_after(asked: Plan, results: Str) -> Bool {
@@ -24,16 +14,18 @@ fn can_start_after(asked: Plan, results: Str) -> Bool {
 }
 
 // One failure decides, and so do five passes.
-expect can_start_after(plan_of(0, 50, 5, 100), "?..?")
-expect not can_start_after(plan_of(0, 50, 5, 100), "?????")
-expect not can_start_after(plan_of(0, 50, 5, 100), "?F")
-expect not can_start_after(plan_of(0, 50, 5, 3), "???")
+expect can_start_after(plan_of(0, 50, budget: 100), "?..?")
+expect not can_start_after(plan_of(0, 50, budget: 100), "?????")
+expect not can_start_after(plan_of(0, 50, budget: 100), "?F")
+expect not can_start_after(plan_of(0, 50, budget: 3), "???")
 
 // A lead of two decides, so a pass and a failure can take turns for ever.
-expect can_start_after(plan_of(20, 80, 10, 100), "????????")
-expect can_start_after(plan_of(20, 80, 10, 100), "?FF")
-expect not can_start_after(plan_of(20, 80, 10, 100), "?FFF")
-expect not can_start_after(plan_of(20, 80, 10, 100), "??FF")
+const lead_of_two = plan_of(20, 80, alpha: 10, beta: 10, budget: 100)
+
+expect can_start_after(lead_of_two, "????????")
+expect can_start_after(lead_of_two, "?FF")
+expect not can_start_after(lead_of_two, "?FFF")
+expect not can_start_after(lead_of_two, "??FF")
 
 // Tries every way that the runs may end.
 fn can_get_past(sprt: Sprt, results: [Bool?]) -> Bool {
@@ -57,7 +49,7 @@ type Changes = List<(Place, Bool?)> where it.size <= 12
 test "a run can be counted exactly if the earlier ones can end with no verdict" (changes: Changes) {
   (acceptable, unacceptable, risk) =
     each((0, 50, 5), (1, 50, 5), (20, 80, 10), (40, 60, 30), (50, 100, 5), (0, 100, 5), (5, 30, 50))
-  asked = plan_of(acceptable, unacceptable, risk, each(7, 100))
+  asked = plan_of(acceptable, unacceptable, alpha: risk, beta: risk, budget: each(7, 100))
   var outlook = Outlook.new(asked.weights(), asked.budget), results = List<Bool?>()
   for (changed, is_failure) in changes {
     while results.size <= changed {
@@ -77,7 +69,7 @@ test "a run can be counted exactly if the earlier ones can end with no verdict" 
 }
 
 test "a million runs can end behind one that hangs" {
-  asked = Plan { ..plan_of(50, 51, 5, 1_000_000_000), alpha: percent(1), beta: percent(1) }
+  asked = plan_of(50, 51, alpha: 1, beta: 1, budget: 1_000_000_000)
   var outlook = Outlook.new(asked.weights(), asked.budget)
   outlook.add()
   for place in 1..=1_000_000 {

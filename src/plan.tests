@@ -61,7 +61,7 @@ fn check_weights(asked: Plan) {
 
 test "any plan's weights are the logarithms of its ratios" (asked: Plan) { check_weights(asked) }
 
-test "so are those of the lowest, the highest and the closest rates" {
+test "the weights of the lowest, the highest and the closest rates are their logarithms" {
   rates = [0, 1, 2, 10, 1000, 100_000, 100_001, 1_000_000, 499_999_999, 500_000_000, 999_999_999]
   (alpha, beta) = each((1, 999_999_999), (999_999_999, 1), (50_000_000, 1_000_000))
   for low in rates {

@@ -1,19 +1,12 @@
 import ./complaints
+import ./helpers { plan_of }
 import ./outcome { Outcome }
-import ./rate { percent }
 import ./seeds { Seeds }
 
 // Each letter is a run: a dot passes, H hangs, F exits with 1 and E is excused. The seeds are shown
 // as 1, 2 and so on.
 fn report_of(acceptable: Int, unacceptable: Int, results: Str) -> Text {
-  asked = Plan {
-    acceptable: percent(acceptable),
-    unacceptable: percent(unacceptable),
-    alpha: percent(5),
-    beta: percent(10),
-    budget: 30,
-  }
-
+  asked = plan_of(acceptable, unacceptable, beta: 10, budget: 30)
   var runs = Schedule.new(asked, 1, Seeds.new(1)), seeds = List<Text>()
   for index, letter in results.bytes {
     run = runs.start() else panic("the results go past the verdict")

@@ -1,15 +1,10 @@
 import clock { FakeRandom }
 import exec { FakeExec, FakeStreams, Script, Scripts }
 import file_details
-import system { Disks, FakeDisk, FakeEnv }
+import system { Disks, FakeEnv }
 import unix { FakeProcess }
 import ./complaints
-
-fn disk() -> FakeDisk {
-  var fake = FakeDisk.new()
-  fake.files["/tmp/other"] = []
-  fake
-}
+import ./helpers { disk, variable_of }
 
 with Env = FakeEnv { vars: Map(), arguments: [] },
   Fs, Disk, Disks, FileInfo, FileControl = disk(),
@@ -71,7 +66,7 @@ test "a line that the limit cuts in two isn't a complaint" {
     == "exit code 1: retry after error|{last}"
 }
 
-test "unless that line is all there is" {
+test "a line that the limit cuts in two is a complaint if it's all there is" {
   line = "lost" + "!".repeat(3 << 20) + each("", "\n")
   expect outcome_with(Script { steps: [:stdout(line)], code: 1 })
     == "exit code 1: {"!".repeat(300)}"
@@ -89,8 +84,8 @@ test "each run gets its seed, its job number, and a folder of its own that's rem
   _ = outcome_with(Script {})
   _ = run_check()
   expect Exec.calls[0] == ["check", "--seed=7"]
-  expect Exec.start_settings[0].env[0].value == "7"
-  expect Exec.start_settings[0].env[3].value == "3"
+  expect variable_of(Exec.start_settings[0], "FLAKY_SEED") == "7"
+  expect variable_of(Exec.start_settings[0], "FLAKY_JOB") == "3"
   expect Exec.start_settings[0].folder?.display() != Exec.start_settings[1].folder?.display()
   expect io.list_names("/tmp") == ["other"]
 }
@@ -115,8 +110,10 @@ fn folders_in(temp: Temp, entropy: u64) -> List<Text> {
   if temp.value is some(value) { Env.vars["TMPDIR"] = value }
   Random.seed = entropy
   for _ in 0..8 { expect outcome_with(Script {}) == "passed" }
-  expect Exec.start_settings.all(start => start.env[1].value == start.env[2].value)
-  Exec.start_settings.map(start => start.env[1].value)
+  expect Exec.start_settings.all(
+    start => variable_of(start, "FLAKY_DIR") == variable_of(start, "TMPDIR")
+  )
+  Exec.start_settings.map(start => variable_of(start, "FLAKY_DIR"))
 }
 
 test "every run's path is new, equally long, and no longer than one from mktemp" (

@@ -1,23 +1,13 @@
 import ./complaints
-import ./rate { percent }
+import ./helpers { plan_of }
 
 const now = MonotonicTime.distant_past()
 
 // A lead of three failures or three passes decides.
-fn plan_of(budget: Int) -> Plan {
-  Plan {
-    acceptable: percent(30),
-    unacceptable: percent(70),
-    alpha: percent(10),
-    beta: percent(10),
-    budget,
-  }
-}
+fn lead_of_three(budget: Int) -> Plan { plan_of(30, 70, alpha: 10, beta: 10, budget: budget) }
 
 // One failure decides, and it takes 22 passes.
-fn strict_plan() -> Plan {
-  Plan { ..plan_of(99), acceptable: percent(0), unacceptable: percent(10) }
-}
+fn strict_plan() -> Plan { plan_of(0, 10, alpha: 10, beta: 10, budget: 99) }
 
 fn failure(code: Int) -> Outcome { :failed(complaints.diagnose(:exited(code), "", "/scratch")) }
 
@@ -35,7 +25,7 @@ fn Schedule.finish(edit self, run: Run, ran: Outcome) {
 fn places_of(runs: [Run]) -> List<Int> { runs.map(run => Int(run.place)) }
 
 test "a job is reused once its result is settled, and not before" {
-  var schedule = Schedule.new(plan_of(99), 2, Seeds.new(1))
+  var schedule = Schedule.new(lead_of_three(99), 2, Seeds.new(1))
   runs = schedule.start_all()
   expect runs.map(run => Int(run.job_number)) == [1, 2]
 
@@ -69,7 +59,7 @@ test "a suspended run isn't replaced if its place can't be counted any more" {
 }
 
 test "after a run that can't be started, only an earlier one is replaced or counted" {
-  var schedule = Schedule.new(plan_of(99), 3, Seeds.new(1))
+  var schedule = Schedule.new(lead_of_three(99), 3, Seeds.new(1))
   runs = schedule.start_all()
   schedule.give_up(runs[1], :program("check", none, none))
   schedule.finish(runs[2], failure(1))
@@ -85,7 +75,7 @@ test "after a run that can't be started, only an earlier one is replaced or coun
 }
 
 test "the tenth excuse in a place ends it, and a suspension neither adds to those nor forgets them" {
-  var schedule = Schedule.new(plan_of(99), 1, Seeds.new(1))
+  var schedule = Schedule.new(lead_of_three(99), 1, Seeds.new(1))
   for _ in 0..9 {
     schedule.finish(schedule.start_all()[0], :excused(:exited(1)))
   }
@@ -120,7 +110,7 @@ test "the same results give the same counts, for any jobs, excuses and order of 
   job_count: FewJobs,
   steps: Steps,
 ) {
-  asked = plan_of(each(4, 25))
+  asked = lead_of_three(each(4, 25))
   outcomes = List.filled_by(25, place => {
     if codes.get(place) is some(code) and code != 0 { failure(code) } else { Outcome.passed }
   })

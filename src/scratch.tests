@@ -1,12 +1,7 @@
 import clock { FakeRandom }
-import system { Disks, FakeDisk, FakeEnv }
+import system { Disks, FakeEnv }
 import unix { FakeProcess }
-
-fn disk() -> FakeDisk {
-  var fake = FakeDisk.new()
-  fake.files["/tmp/other"] = []
-  fake
-}
+import ./helpers { disk }
 
 with Env = FakeEnv { vars: Map(), arguments: [] },
   Fs, Disk, Disks, FileInfo, FileControl = disk(),

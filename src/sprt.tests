@@ -1,15 +1,6 @@
 import big { Nat }
-import ./rate { Rate, percent }
-
-fn plan_of(acceptable: Int, unacceptable: Int, alpha: Int = 5, beta: Int = 5) -> Plan {
-  Plan {
-    acceptable: percent(acceptable),
-    unacceptable: percent(unacceptable),
-    alpha: percent(alpha),
-    beta: percent(beta),
-    budget: 1000,
-  }
-}
+import ./helpers { plan_of }
+import ./rate { Rate }
 
 // Repeats the pattern, in which F is a failure, until there's a verdict. Returns the runs it took.
 fn decide(asked: Plan, pattern: Str) -> (Verdict, Int) {
@@ -22,11 +13,11 @@ fn decide(asked: Plan, pattern: Str) -> (Verdict, Int) {
 
 expect decide(plan_of(1, 5), ".") == (:acceptable, 73)
 expect decide(plan_of(1, 5), "F") == (:unacceptable, 2)
-expect decide(Plan { ..plan_of(1, 5), budget: 72 }, ".") == (:undecided, 72)
+expect decide(plan_of(1, 5, budget: 72), ".") == (:undecided, 72)
 expect Sprt.new(plan_of(1, 5)).passes_to_accept() == 73
 
 test "a boundary that's crossed by the last run of the budget still decides" {
-  expect decide(Plan { ..plan_of(1, 5), budget: 73 }, ".") == (:acceptable, 73)
+  expect decide(plan_of(1, 5, budget: 73), ".") == (:acceptable, 73)
 }
 
 test "a ratio that lands exactly on a boundary decides" {
@@ -82,7 +73,7 @@ test "it stops where exact arithmetic does" (
 ) {
   if a == b or results.is_empty() { return }
   pattern = results.map(is_failure => if is_failure { "F" } else { "." }).join("")
-  asked = Plan { ..plan_of(min(a, b), max(a, b), alpha, beta), budget: 1 + Int(extra_runs) }
+  asked = plan_of(min(a, b), max(a, b), alpha, beta, budget: 1 + Int(extra_runs))
   expect decide(asked, pattern) == model(min(a, b), max(a, b), alpha, beta, pattern, asked.budget)
 }
 
@@ -203,7 +194,7 @@ test "a verdict is wrong no more often than was allowed" {
   expect chance_of(:acceptable, asked, F64(high) / 100.0) <= F64(beta) / 100.0
 }
 
-test "that holds for rates that take thousands of runs too" {
+test "a verdict is wrong no more often than was allowed, at rates that take thousands of runs" {
   (low, high) = each(("0.01%", "0.1%"), ("0.1%", "0.5%"))
   asked = Plan { ..fine_plan(low, high, alpha: "1%", beta: "10%"), budget: 8000 }
   expect chance_of(:unacceptable, asked, F64(asked.acceptable.billionths) / 1e9) <= 0.01

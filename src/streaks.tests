@@ -1,6 +1,6 @@
 import random
+import ./helpers { plan_of }
 import ./plan { Plan }
-import ./rate { percent }
 import ./sprt { Sprt }
 
 fn examined(pattern: Str) -> Streaks? { examine(pattern.bytes.map(letter => letter == 'F')) }
@@ -55,16 +55,6 @@ fn streaky_per_thousand(asked: Plan, after_pass: F64, after_failure: F64) -> Int
   }
 
   streaky
-}
-
-fn plan_of(acceptable: Int, unacceptable: Int) -> Plan {
-  Plan {
-    acceptable: percent(acceptable),
-    unacceptable: percent(unacceptable),
-    alpha: percent(5),
-    beta: percent(5),
-    budget: 1000,
-  }
 }
 
 // The runs test assumes a fixed number of runs, and here the results choose when to stop.

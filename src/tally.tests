@@ -1,18 +1,12 @@
+import ./helpers { plan_of }
 import ./outcome { Ending, Failure }
-import ./rate { percent }
 
 fn failure(ending: Ending, line: Str) -> Outcome {
   :failed(Failure { symptom: Symptom { ending, fingerprint: line }, excerpt: Excerpt.of([line]) })
 }
 
 test "failures are grouped in the order they first came, and an interrupted run is left out" {
-  var tally = Tally.new(Plan {
-    acceptable: percent(40),
-    unacceptable: percent(50),
-    alpha: percent(5),
-    beta: percent(5),
-    budget: 100,
-  })
+  var tally = Tally.new(plan_of(40, 50, budget: 100))
 
   tally.record(11, failure(:hung, "a"))
   tally.record(12, :passed)
