@@ -9,23 +9,65 @@ import ./helpers { variable_of }
 
 with scenarios
 
-const measure_check = "measure --acceptable 1% --unacceptable 5% --budget 100 --timeout 1m check"
+// Two failures in a row decide, and so do 73 passes.
+const usual = "measure --acceptable 1% --unacceptable 5% --budget 100 --timeout 1m"
+
+// One failure decides, and so do 29 passes.
+const strict = "measure --acceptable 0 --unacceptable 10% --budget 100 --timeout 1m"
 
 // Runs a scene in which the program `check` passes after 10 seconds, unless a test says otherwise.
 fn with_tool(scene: fn()) {
   scenarios.run(main, autostart: false, files: [("/tmp/other", "")], () => {
     Exec.only_scripts = true
-    Exec.register("check", Script { steps: [:sleep(10s)] })
+    Exec.register("check", lasting(10s))
     scene()
   })
 }
 
 fn seed_of_run(index: Int) -> Text { variable_of(Exec.start_settings[index], "FLAKY_SEED") }
 
+// A run that prints nothing, and exits after this time.
+fn lasting(time: Duration, code: Int = 0, ignores_signals: Bool = false) -> Script {
+  Script { steps: [:sleep(time)], code, ignores_signals }
+}
+
+// Has the next runs of `check` play these scripts.
+fn script_runs(scripts: [Script]) {
+  for script in scripts { Exec.register_once("check", script) }
+}
+
+// Starts the command on `check`, whose first runs play these scripts.
+fn start_runs(command: Str, scripts: [Script] = []) -> scenarios.HostProcess {
+  script_runs(scripts)
+  start_command("{command} check")
+}
+
+// Starts a measurement with `--jobs`. Runs that start together take the scripts in order.
+fn start_jobs(command: Str, jobs: Int, scripts: [Script]) -> scenarios.HostProcess {
+  sim.set_max_delay(0ms)
+  start_runs("{command} --jobs {jobs}", scripts)
+}
+
+fn is_folder(path: Str) -> Bool {
+  scenarios.main_host().edit_disk(disk => disk.is_folder(path))
+}
+
+// Puts a file in a run's folder, by default the latest's, and returns the folder.
+fn use_folder(run: Int? = none) -> Text {
+  folder = variable_of(Exec.start_settings[run else Exec.calls.size - 1], "FLAKY_DIR")
+  scenarios.write_file("{folder}/deep/file", "")
+  expect is_folder(folder)
+  folder
+}
+
+fn is_cleared_up() -> Bool {
+  Exec.start_settings.all(start => not is_folder(variable_of(start, "FLAKY_DIR")))
+}
+
 test "a test that keeps passing is acceptable, and isn't run once more than it takes" {
   with_tool(() => {
     Exec.register("check", Script {})
-    ran = run_command(measure_check)
+    ran = run_command("{usual} check")
     expect ran.exit_code == 0 and ran.stdout.starts_with("Verdict: acceptable\n")
     expect ran.stdout.contains("Runs: 73 counted, 73 passed, 0 failed\n")
     expect Exec.calls.size == 73
@@ -47,17 +89,19 @@ test "a run has five minutes by default" {
   command = each("measure --acceptable 0 --unacceptable 99% --budget 1", "replay --seed 7")
   (duration, exit_code) = each((299s, 0), (301s, 1))
   with_tool(() => {
-    Exec.register("check", Script { steps: [:sleep(duration)] })
-    expect start_command("{command} check").wait_for_exit(1h) == exit_code
+    Exec.register("check", lasting(duration))
+    expect start_runs(command).wait_for_exit(1h) == exit_code
   })
 }
 
 test "a hang and an error are two ways of failing, each with the seed that it ran with" {
   with_tool(() => {
-    Exec.register_once("check", Script { steps: [:stdout("connecting\n"), :sleep(24h)] })
-    Exec.register_once("check", Script {})
-    Exec.register_once("check", Script { steps: [:stderr("error: no route\n")], code: 4 })
-    ran = run_command(measure_check)
+    script_runs([
+      Script { steps: [:stdout("connecting\n"), :sleep(24h)] },
+      Script {},
+      Script { steps: [:stderr("error: no route\n")], code: 4 },
+    ])
+    ran = run_command("{usual} check")
     expect ran.exit_code == 1
     expect ran.stdout.contains("Runs: 3 counted, 1 passed, 2 failed (66.7%)\n")
     expect ran.stdout.contains("hung, in 1 run\n  | connecting\n  Seeds: {seed_of_run(0)}\n")
@@ -65,7 +109,7 @@ test "a hang and an error are two ways of failing, each with the seed that it ra
   })
 }
 
-test "it's undecided when the budget ends first" {
+test "a measurement is undecided when the budget ends first" {
   with_tool(() => {
     ran = run_command("measure --acceptable 1% --unacceptable 5% --budget 3 check")
     expect ran.exit_code == 3 and ran.stdout.starts_with("Verdict: undecided")
@@ -134,9 +178,8 @@ test "a missing program gets no verdict" {
 
 test "if the program stops being runnable, the runs so far are reported" {
   with_tool(() => {
-    Exec.register_once("check", Script { code: 1 })
-    Exec.register_once("check", Script { runnable: false })
-    ran = run_command(measure_check)
+    script_runs([Script { code: 1 }, Script { runnable: false }])
+    ran = run_command("{usual} check")
     expect ran.exit_code == 2 and ran.stdout.starts_with("Verdict: none")
     expect ran.stdout.contains("Runs: 1 counted, 0 passed, 1 failed")
   })
@@ -170,9 +213,8 @@ test "a signal ends the runs, and the one that it interrupts doesn't count" {
   signal: unix.SignalKind = each(:int, :term, :hup, :quit)
   ignores_signals = each(false, true)
   with_tool(() => {
-    Exec.register("check", Script { steps: [:sleep(10s)], ignores_signals })
-    Exec.register_once("check", Script { steps: [:sleep(10s)], code: 1 })
-    process = start_command(measure_check)
+    Exec.register("check", lasting(10s, ignores_signals: ignores_signals))
+    process = start_runs(usual, [lasting(10s, 1)])
     _ = tasks.sleep(35s)
     process.signal(signal)
     expect process.wait_for_exit(10s) == Int(signal.exit_code())
@@ -184,8 +226,8 @@ test "a signal ends the runs, and the one that it interrupts doesn't count" {
 
 test "a second Ctrl-C while a run is being stopped doesn't lose the report" {
   with_tool(() => {
-    Exec.register("check", Script { steps: [:sleep(10s)], ignores_signals: true })
-    process = start_command(measure_check)
+    Exec.register("check", lasting(10s, ignores_signals: true))
+    process = start_runs(usual)
     _ = tasks.sleep(25s)
     process.signal(:int)
     _ = tasks.sleep(500ms)
@@ -199,8 +241,7 @@ test "a run doesn't count if the signal reached it just before it reached this p
   signal: unix.SignalKind = each(:int, :term, :hup, :quit)
   code = Int(signal.exit_code())
   with_tool(() => {
-    Exec.register_once("check", Script { steps: [:sleep(10s)], code })
-    process = start_command(measure_check)
+    process = start_runs(usual, [lasting(10s, code)])
     _ = tasks.sleep(10.1s)
     process.signal(signal)
     expect process.wait_for_exit(10s) == code
@@ -210,8 +251,7 @@ test "a run doesn't count if the signal reached it just before it reached this p
 
 test "a test that answers a shutdown with exit code 1 isn't called unacceptable" {
   with_tool(() => {
-    Exec.register_once("check", Script { steps: [:sleep(10s)], code: 1 })
-    process = start_command("measure --acceptable 0 --unacceptable 5% --budget 9 check")
+    process = start_runs("measure --acceptable 0 --unacceptable 5% --budget 9", [lasting(10s, 1)])
     _ = tasks.sleep(10.1s)
     process.signal(:term)
     expect process.wait_for_exit(10s) == 143
@@ -222,11 +262,7 @@ test "a test that answers a shutdown with exit code 1 isn't called unacceptable"
 // Runs the command, whose runs exit with these codes. The last one ends because a shutdown has
 // reached it, which reaches this program soon after.
 fn shut_down_during(command: Str, codes: [Int], lag: Duration) -> scenarios.HostProcess {
-  for code in codes {
-    Exec.register_once("check", Script { steps: [:sleep(1s)], code })
-  }
-
-  process = start_command(command)
+  process = start_runs(command, codes.map(code => lasting(1s, code)))
   while Exec.calls.size < codes.size and process.exit_code() is none { _ = tasks.sleep(10ms) }
   _ = tasks.sleep(1s + lag)
   process.signal(:term)
@@ -242,35 +278,22 @@ test "however a test answers a shutdown, that brings no verdict and no new way o
   lag = each(10ms, 150ms)
   with_tool(() => {
     rates = "--acceptable 20% --unacceptable 80% --alpha 10% --beta 10%"
-    printed =
-      shut_down_during("measure {rates} --budget {budget} check", earlier + [code], lag).stdout()
+    printed = shut_down_during("measure {rates} --budget {budget}", earlier + [code], lag).stdout()
     expect printed.starts_with("Verdict: none")
     expect printed.contains("exit code {code},") == (code != 0 and earlier.has(code))
   })
 }
 
-test "nor does it give a replay a result" {
+test "however a test answers a shutdown, its replay gets no result" {
   (code, lag) = (each(0, 1, 143), each(10ms, 150ms))
   with_tool(() => {
-    expect shut_down_during("replay --seed 7 check", [code], lag).stderr() == "flaky: interrupted\n"
+    expect shut_down_during("replay --seed 7", [code], lag).stderr() == "flaky: interrupted\n"
   })
-}
-
-fn is_folder(path: Str) -> Bool {
-  scenarios.main_host().edit_disk(disk => disk.is_folder(path))
-}
-
-// Puts a file in a run's folder, by default the latest's, and returns the folder.
-fn use_folder(run: Int? = none) -> Text {
-  folder = variable_of(Exec.start_settings[run else Exec.calls.size - 1], "FLAKY_DIR")
-  scenarios.write_file("{folder}/deep/file", "")
-  expect is_folder(folder)
-  folder
 }
 
 test "a folder that takes ten seconds to remove is removed after Ctrl-C" {
   with_tool(() => {
-    process = start_command(measure_check)
+    process = start_runs(usual)
     _ = tasks.sleep(1s)
     folder = use_folder()
     scenarios.set_disk_fault(:stalled("{folder}/deep"))
@@ -289,8 +312,8 @@ test "a slow folder is removed whenever the signal comes, and if none does" {
   // The run ends at 10 s. These are the times of the signal, and of the disk's answer.
   (signal_at, answer_at) = each((2s, 5s), (2s, 9s), (2s, 20s), (9.5s, 25s), (12s, 28s), (2m, 1m))
   with_tool(() => {
-    Exec.register("check", Script { steps: [:sleep(10s)], ignores_signals })
-    process = start_command("{command} check")
+    Exec.register("check", lasting(10s, ignores_signals: ignores_signals))
+    process = start_runs(command)
     _ = tasks.sleep(1s)
     folder = use_folder()
     scenarios.set_disk_fault(:stalled("{folder}/deep"))
@@ -316,9 +339,8 @@ data Interruption { is_replay: Bool, is_shutdown: Bool, ignores_signals: Bool, r
 // that took, and whether the run's folder is left.
 fn interrupt(how: Interruption, gaps: [Gap]) -> (CommandResult, Duration, Bool) {
   passes = if how.is_replay { 0 } else { 2 }
-  for _ in 0..passes { Exec.register_once("check", Script {}) }
-  Exec.register_once("check", Script { steps: [:sleep(1h)], ignores_signals: how.ignores_signals })
-  process = start_command(if how.is_replay { "replay --seed 7 check" } else { measure_check })
+  scripts = List.filled(passes, Script {}) + [lasting(1h, ignores_signals: how.ignores_signals)]
+  process = start_runs(if how.is_replay { "replay --seed 7" } else { usual }, scripts)
   _ = tasks.sleep(1s)
   folder = use_folder()
   if how.removal is not :quick { scenarios.set_disk_fault(:stalled("{folder}/deep")) }
@@ -373,7 +395,7 @@ test "however often Ctrl-C follows an interruption, that changes nothing" (
 test "a run that's terminated by itself is a failure" {
   with_tool(() => {
     Exec.register("check", Script { code: 143 })
-    expect run_command(measure_check).stdout.contains("exit code 143, in 2 runs")
+    expect run_command("{usual} check").stdout.contains("exit code 143, in 2 runs")
   })
 }
 
@@ -382,8 +404,8 @@ test "a run that was suspended doesn't count however it ends, and doesn't use up
   (duration, code) = each((24h, 0), (10s, 0), (10s, 1))
   suspensions = each(1, 3)
   with_tool(() => {
-    Exec.register_once("check", Script { steps: [:sleep(duration)], code })
-    process = start_command("measure --acceptable 1% --unacceptable 5% --budget 2 check")
+    process =
+      start_runs("measure --acceptable 1% --unacceptable 5% --budget 2", [lasting(duration, code)])
     for _ in 0..suspensions {
       _ = tasks.sleep(1s)
       process.signal(:cont)
@@ -399,7 +421,7 @@ test "a run that was suspended doesn't count however it ends, and doesn't use up
 test "the report's command runs a failure again, with its seed and its time limit" {
   with_tool(() => {
     Exec.register("check", Script { steps: [:stdout("connecting\n"), :sleep(2m)] })
-    printed = run_command("{measure_check} 'two words' -s\{seed}").stdout
+    printed = run_command("{usual} check 'two words' -s\{seed}").stdout
     line = printed.lines().first_where(line => line.contains("replay")) else panic("no command")
     expect run_command(line.trim_prefix("  flaky "))
       == CommandResult { exit_code: 1, stdout: "connecting\n", stderr: "flaky: failed: hung\n" }
@@ -408,7 +430,7 @@ test "the report's command runs a failure again, with its seed and its time limi
   })
 }
 
-test "that command runs the same test in the same place, whatever they're called" (
+test "the report's command runs the same test in the same place, whatever they're called" (
   folder: Word,
   program: Word,
   words: Words,
@@ -436,7 +458,7 @@ test "a replay may pass, or not start" {
 
 test "a replay that was suspended is interrupted, and isn't said to have hung" {
   with_tool(() => {
-    process = start_command("replay --seed 7 --timeout 5s check")
+    process = start_runs("replay --seed 7 --timeout 5s")
     _ = tasks.sleep(1s)
     process.signal(:cont)
     expect process.wait_for_exit(1m) == 2 and process.stderr() == "flaky: interrupted\n"
@@ -445,7 +467,7 @@ test "a replay that was suspended is interrupted, and isn't said to have hung" {
 
 test "a signal interrupts a replay" {
   with_tool(() => {
-    process = start_command("replay --seed 7 check")
+    process = start_runs("replay --seed 7")
     _ = tasks.sleep(1s)
     process.signal(:int)
     expect process.wait_for_exit(1m) == 130 and process.stderr() == "flaky: interrupted\n"
@@ -455,21 +477,21 @@ test "a signal interrupts a replay" {
 test "if no run passed, the report points out that they started in an empty folder" {
   with_tool(() => {
     Exec.register("check", Script { code: 1 })
-    expect run_command(measure_check).stdout.contains("add `--in .`")
+    expect run_command("{usual} check").stdout.contains("add `--in .`")
     expect not run_command("measure --budget 2 --acceptable 1% --unacceptable 2% check").stdout
       .contains("add `--in .`")
-    Exec.register_once("check", Script {})
-    expect not run_command(measure_check).stdout.contains("add `--in .`")
+    script_runs([Script {}])
+    expect not run_command("{usual} check").stdout.contains("add `--in .`")
   })
 }
 
 test "each failure is logged with its seed, and only a terminal gets a status line" {
   with_tool(() => {
-    Exec.register_once("check", Script { code: 4 })
+    script_runs([Script { code: 4 }])
     expect run_command("measure --acceptable 1% --unacceptable 5% --budget 3 check").stderr
       == "flaky: run 1 failed with seed {seed_of_run(0)}: exit code 4\n"
 
-    process = start_command(measure_check, has_terminal: true)
+    process = start_command("{usual} check", has_terminal: true)
     _ = tasks.sleep(15s)
     expect process.terminal_output().ends_with("run 2 of 100: 0 failed, 72 more to pass")
     expect process.wait_for_exit(1h) == 0
@@ -479,7 +501,7 @@ test "each failure is logged with its seed, and only a terminal gets a status li
 
 test "a terminal is told at once that it's stopping, and only once" {
   (command, shown) = each(
-    (measure_check, "more to pass\r\u{1b}[Kflaky: stopping..."),
+    ("{usual} check", "more to pass\r\u{1b}[Kflaky: stopping..."),
     ("replay --seed 7 check", "workingflaky: stopping..."),
   )
 
@@ -503,12 +525,12 @@ test "a terminal is told at once that it's stopping, and only once" {
 }
 
 type Kind = passes | passes_noisily | no_route | disk_full | other_code | hangs
-data Run { kind: Kind, is_suspended: Bool }
-type Runs = List<Run> where it.size <= 30
+data ScriptedRun { kind: Kind, is_suspended: Bool }
+type ScriptedRuns = List<ScriptedRun> where it.size <= 30
 type SmallBudget = Int where 1 <= it <= 20
 
 table script_of(kind: Kind) -> Script {
-  :passes         => Script { steps: [:sleep(10s)] }
+  :passes         => lasting(10s)
   :passes_noisily => Script { steps: [:sleep(10s), :stderr("no route")] }
   :no_route       => Script { steps: [:sleep(10s), :stderr("no route")], code: 1 }
   :disk_full      => Script { steps: [:sleep(10s), :stdout("disk full")], code: 1 }
@@ -547,17 +569,17 @@ fn groups_in(printed: Str) -> Map<Text, List<Text>> {
 // that. So it reaches 1/alpha = 10 when the failures lead by 6, and beta = 1/5 when they trail
 // by 4. If `has_excuse`, a run that gives up with "no route" is excused, up to ten times in a
 // place.
-fn check_against_model(runs: [Run], budget: Int, has_excuse: Bool) {
+fn check_against_model(runs: [ScriptedRun], budget: Int, has_excuse: Bool) {
   with_tool(() => {
-    for run in runs { Exec.register_once("check", script_of(run.kind)) }
     rates = "--acceptable 40% --unacceptable 60% --alpha 10% --beta 20%"
     excuse = if has_excuse { "--excuse 'no route'" } else { "" }
-    process = start_command("measure {rates} --budget {budget} --timeout 20s {excuse} check")
+    options = "measure {rates} --budget {budget} --timeout 20s {excuse}"
+    process = start_runs(options, runs.map(run => script_of(run.kind)))
 
     var started = 0, passes = 0, failures = 0, groups = Map<Text, List<Text>>()
     var excused_places = List<Int>(), is_stuck = false
     while -4 < failures - passes < 6 and passes + failures < budget and not is_stuck {
-      run = runs.get(started) else Run { kind: :passes, is_suspended: false }
+      run = runs.get(started) else ScriptedRun { kind: :passes, is_suspended: false }
       started += 1
       expect becomes_true(1m, () => Exec.calls.size == started)
       if run.is_suspended {
@@ -600,23 +622,24 @@ fn check_against_model(runs: [Run], budget: Int, has_excuse: Bool) {
 }
 
 test "any runs end in the verdict and the groups of a plain model" (
-  runs: Runs,
+  runs: ScriptedRuns,
   budget: SmallBudget,
 ) {
   check_against_model(runs, budget, has_excuse: each(false, true))
 }
 
-test "so do runs of every kind that end at the upper boundary, with a group of many seeds" {
+test "runs of every kind that reach the upper boundary, with many seeds in a group, match the model" {
   kinds = Kind.all + List.filled(9, [Kind.passes, :hangs]).flat_map(pair => pair)
-  suspended = Kind.all.map(kind => Run { kind, is_suspended: true })
-  counted = (kinds + List.filled(9, Kind.no_route)).map(kind => Run { kind, is_suspended: false })
+  suspended = Kind.all.map(kind => ScriptedRun { kind, is_suspended: true })
+  counted =
+    (kinds + List.filled(9, Kind.no_route)).map(kind => ScriptedRun { kind, is_suspended: false })
   check_against_model(suspended + counted, 100, has_excuse: false)
 }
 
-test "so do ten excuses in a place, with suspended runs of every kind among them" {
-  earlier = Kind.all.first_items(each(0, 6)).map(kind => Run { kind, is_suspended: false })
-  five = List.filled(5, Run { kind: :no_route, is_suspended: false })
-  suspended = Kind.all.map(kind => Run { kind, is_suspended: true })
+test "ten excuses in a place, with suspended runs of every kind among them, match the model" {
+  earlier = Kind.all.first_items(each(0, 6)).map(kind => ScriptedRun { kind, is_suspended: false })
+  five = List.filled(5, ScriptedRun { kind: :no_route, is_suspended: false })
+  suspended = Kind.all.map(kind => ScriptedRun { kind, is_suspended: true })
   check_against_model(earlier + five + suspended + five, 100, has_excuse: true)
 }
 
@@ -634,25 +657,9 @@ test "trouble with the machine is never taken for a failure of the test" {
   })
 }
 
-// One failure decides, and so do 29 passes.
-const strict = "measure --acceptable 0 --unacceptable 10% --budget 100 --timeout 1m"
-
-fn lasting(time: Duration, code: Int = 0) -> Script { Script { steps: [:sleep(time)], code } }
-
-// Starts a measurement whose first runs play these scripts.
-fn start_runs(options: Str, scripts: [Script]) -> scenarios.HostProcess {
-  sim.set_max_delay(0ms)  // Runs that start together then take the scripts in order.
-  for script in scripts { Exec.register_once("check", script) }
-  start_command("{options} check")
-}
-
-fn is_cleared_up() -> Bool {
-  Exec.start_settings.all(start => not is_folder(variable_of(start, "FLAKY_DIR")))
-}
-
 test "eight jobs take an eighth of the time, and start no run that can't be counted" {
   with_tool(() => {
-    process = start_runs("measure --acceptable 1% --unacceptable 5% --budget 73 --jobs 8", [])
+    process = start_jobs("measure --acceptable 1% --unacceptable 5% --budget 73", 8, [])
     expect process.wait_for_exit(101s) == 0 and Exec.calls.size == 73 and is_cleared_up()
     expect process.stdout().contains("Runs: 73 counted, 73 passed, 0 failed\n")
   })
@@ -661,7 +668,7 @@ test "eight jobs take an eighth of the time, and start no run that can't be coun
 test "a first run that hangs is counted first, however many pass meanwhile" {
   with_tool(() => {
     Exec.register("check", Script {})
-    process = start_runs("{strict} --jobs 4", [lasting(24h)])
+    process = start_jobs(strict, 4, [lasting(24h)])
     expect process.wait_for_exit(1h) == 1 and Exec.calls.size == 29
     expect process.stdout().contains("Runs: 1 counted, 0 passed, 1 failed")
   })
@@ -669,7 +676,7 @@ test "a first run that hangs is counted first, however many pass meanwhile" {
 
 test "no run starts after a failure that's sure to decide, even during the wait for a signal" {
   with_tool(() => {
-    process = start_runs("{strict} --jobs 3", [lasting(9s), lasting(1s, 1), lasting(1.1s)])
+    process = start_jobs(strict, 3, [lasting(9s), lasting(1s, 1), lasting(1.1s)])
     expect process.wait_for_exit(1h) == 1 and Exec.calls.size == 3
     expect process.stdout().contains("Runs: 2 counted, 1 passed, 1 failed")
   })
@@ -677,8 +684,8 @@ test "no run starts after a failure that's sure to decide, even during the wait 
 
 test "at a verdict, the runs still going are stopped together, and haven't failed" {
   with_tool(() => {
-    Exec.register("check", Script { steps: [:sleep(1h)], ignores_signals: true })
-    process = start_runs("{strict} --jobs 20", [lasting(1s, 1)])
+    Exec.register("check", lasting(1h, ignores_signals: true))
+    process = start_jobs(strict, 20, [lasting(1s, 1)])
     expect process.wait_for_exit(4s) == 1 and Exec.calls.size == 20 and is_cleared_up()
     expect Exec.signals.count(signal => signal is :term) == 19
     expect process.stdout().contains("Runs: 1 counted, 0 passed, 1 failed")
@@ -689,8 +696,8 @@ test "at a verdict, the runs still going are stopped together, and haven't faile
 test "a signal stops every run, and only those before the first unfinished one count" {
   signal: unix.SignalKind = each(:int, :term, :hup, :quit, :usr1, :alrm, :xcpu, :rt3)
   with_tool(() => {
-    Exec.register("check", Script { steps: [:sleep(1h)], ignores_signals: true })
-    process = start_runs("{strict} --jobs 20", [lasting(2s), lasting(1h), lasting(1s)])
+    Exec.register("check", lasting(1h, ignores_signals: true))
+    process = start_jobs(strict, 20, [lasting(2s), lasting(1h), lasting(1s)])
     _ = tasks.sleep(5s)
     process.signal(signal)
     expect process.wait_for_exit(3s) == Int(signal.exit_code())
@@ -703,8 +710,8 @@ test "a signal stops every run, and only those before the first unfinished one c
 test "a shutdown that reaches several runs first brings no verdict, in whichever order" {
   (first, second) = each((10s, 10.15s), (10.15s, 10s), (10.15s, 1s))
   with_tool(() => {
-    options = "measure --acceptable 0 --unacceptable 80% --budget 9 --jobs 2"
-    process = start_runs(options, [lasting(first), lasting(second)])
+    options = "measure --acceptable 0 --unacceptable 80% --budget 9"
+    process = start_jobs(options, 2, [lasting(first), lasting(second)])
     _ = tasks.sleep(10.3s)
     process.signal(:term)
     expect process.wait_for_exit(10s) == 143 and process.stdout().starts_with("Verdict: none")
@@ -715,8 +722,8 @@ test "after a suspension, each run that was going is replaced in its own place" 
   with_tool(() => {
     suspended = [lasting(10s), lasting(1s), lasting(20s, 1)]
     replacements = [lasting(30s, 2), lasting(1s, 3)]
-    options = "measure --acceptable 40% --unacceptable 60% --budget 3 --jobs 3"
-    process = start_runs(options, suspended[..] + replacements)
+    options = "measure --acceptable 40% --unacceptable 60% --budget 3"
+    process = start_jobs(options, 3, suspended[..] + replacements)
     _ = tasks.sleep(5s)
     process.signal(:cont)
     expect process.wait_for_exit(1h) == 3 and Exec.calls.size == 5
@@ -734,7 +741,7 @@ test "if a run can't be started, the earlier ones finish, and their verdict stan
   (code, exit_code, verdict) = each((1, 1, "unacceptable"), (0, 2, "none"))
   with_tool(() => {
     scripts = [lasting(20s, code), lasting(1s), lasting(5s), Script { runnable: false }]
-    process = start_runs("{strict} --jobs 3", scripts)
+    process = start_jobs(strict, 3, scripts)
     expect process.wait_for_exit(1h) == exit_code and Exec.calls.size == 4 and is_cleared_up()
     expect process.stdout().starts_with("Verdict: {verdict}")
     expect process.stdout().contains(if code == 0 { "Runs: 3 counted" } else { "Runs: 1 counted" })
@@ -752,7 +759,7 @@ test "a missing program is named once, whatever the jobs" {
 test "the report names the jobs, and lists the later failures in starting order" {
   with_tool(() => {
     later = [lasting(3s, 5), lasting(1h, 7), lasting(1s, 6)]
-    process = start_runs("{strict} --jobs 5", [lasting(20s), lasting(9s, 4)][..] + later)
+    process = start_jobs(strict, 5, [lasting(20s), lasting(9s, 4)][..] + later)
     _ = tasks.sleep(1.5s)
     expect process.stderr() == "flaky: run 5 failed with seed {seed_of_run(4)}: exit code 6\n"
     expect process.wait_for_exit(1m) == 1 and process.stderr().lines().size == 3
@@ -781,7 +788,7 @@ test "the report names the jobs, and lists the later failures in starting order"
 
 test "if only later runs failed, the first of those is the one to try again" {
   with_tool(() => {
-    process = start_runs("{strict} --jobs 3", [lasting(1h), lasting(2s, 5), lasting(1s, 6)])
+    process = start_jobs(strict, 3, [lasting(1h), lasting(2s, 5), lasting(1s, 6)])
     _ = tasks.sleep(5s)
     process.signal(:int)
     expect process.wait_for_exit(3s) == 130
@@ -804,7 +811,7 @@ test "if only later runs failed, the first of those is the one to try again" {
 test "a run that fails just before or after the deciding one is listed too" {
   time = each(9.9s, 10s, 10.1s)
   with_tool(() => {
-    process = start_runs("{strict} --jobs 2", [lasting(10s, 1), lasting(time, 2)])
+    process = start_jobs(strict, 2, [lasting(10s, 1), lasting(time, 2)])
     expect process.wait_for_exit(1m) == 1 and process.stderr().lines().size == 2
     expect process.stdout().contains("so not counted:\n  Seed {seed_of_run(1)}: exit code 2\n")
   })
@@ -812,7 +819,7 @@ test "a run that fails just before or after the deciding one is listed too" {
 
 test "a later run that only answered a shutdown isn't listed" {
   with_tool(() => {
-    process = start_runs("{strict} --jobs 2", [lasting(1h), lasting(10s, 1)])
+    process = start_jobs(strict, 2, [lasting(1h), lasting(10s, 1)])
     _ = tasks.sleep(10.1s)
     process.signal(:term)
     expect process.wait_for_exit(10s) == 143
@@ -835,8 +842,8 @@ test "with several jobs, the status line says how many runs are going" {
 
 test "a later run that has hung is listed, even if it's still being ended at the verdict" {
   with_tool(() => {
-    stubborn = Script { steps: [:sleep(1h)], ignores_signals: true }
-    process = start_runs("{strict} --jobs 2", [stubborn, lasting(1s), stubborn])
+    stubborn = lasting(1h, ignores_signals: true)
+    process = start_jobs(strict, 2, [stubborn, lasting(1s), stubborn])
     expect process.wait_for_exit(64s) == 1
     expect process.stdout().contains("so not counted:\n  Seed {seed_of_run(2)}: hung\n")
   })
@@ -845,7 +852,7 @@ test "a later run that has hung is listed, even if it's still being ended at the
 test "a slow removal holds up its own job, and no other run" {
   with_tool(() => {
     Exec.register("check", Script { steps: [:sleep(3s), :stdout("working"), :sleep(3s)] })
-    process = start_runs("{strict} --jobs 2", [lasting(2s)])
+    process = start_jobs(strict, 2, [lasting(2s)])
     _ = tasks.sleep(1s)
     folder = use_folder(0)
     scenarios.set_disk_fault(:stalled("{folder}/deep"))
@@ -860,7 +867,7 @@ test "a slow removal holds up its own job, and no other run" {
 
 test "after a verdict, a stopped run's folder gets all the time that it takes" {
   with_tool(() => {
-    process = start_runs("{strict} --jobs 2", [lasting(2s, 1), lasting(1h)])
+    process = start_jobs(strict, 2, [lasting(2s, 1), lasting(1h)])
     _ = tasks.sleep(1s)
     scenarios.set_disk_fault(:stalled("{use_folder(1)}/deep"))
     _ = tasks.sleep(5m)
@@ -884,8 +891,9 @@ test "with any jobs, a measurement counts the runs that a plain model does" (
 ) {
   with_tool(() => {
     rates = "--acceptable 30% --unacceptable 70% --alpha 10% --beta 10%"
-    process = start_runs(
-      "measure {rates} --budget {budget} --jobs {jobs} --timeout 20.5s",
+    process = start_jobs(
+      "measure {rates} --budget {budget} --timeout 20.5s",
+      jobs,
       runs.map(
         run => lasting(Duration.from_seconds(run.seconds), if run.exits_badly { 1 } else { 0 })
       ),
@@ -951,7 +959,7 @@ test "an excused run is noted as it ends, and a fresh one takes its place within
 
 test "a second excuse doesn't replace the first" {
   with_tool(() => {
-    Exec.register_once("check", Script { steps: [:stdout("first\n")], code: 1 })
+    script_runs([Script { steps: [:stdout("first\n")], code: 1 }])
     expect run_command("{strict} --excuse first --excuse second check").exit_code == 0
   })
 }
@@ -972,7 +980,7 @@ test "a run is excused exactly if it printed one of the texts, however many were
   options = given.map(nuisance => "--excuse {shlex.quote(nuisance.text)}").join(" ")
   output = printed.map(nuisance => "{nuisance.text}\n").join("") + "refused"
   with_tool(() => {
-    Exec.register_once("check", Script { steps: [:stdout(output)], code: 1 })
+    script_runs([Script { steps: [:stdout(output)], code: 1 }])
     ran = run_command("measure --acceptable 0 --unacceptable 99% --budget 1 {options} check")
     is_excused = given.any(nuisance => printed.has(nuisance))
     expect ran.exit_code == if is_excused { 0 } else { 1 }
@@ -982,7 +990,7 @@ test "a run is excused exactly if it printed one of the texts, however many were
 
 test "an excuse may begin with a dash" {
   with_tool(() => {
-    Exec.register_once("check", Script { steps: [:stdout("--- FAIL: TestPort\n")], code: 1 })
+    script_runs([Script { steps: [:stdout("--- FAIL: TestPort\n")], code: 1 }])
     expect run_command("{strict} --excuse '--- FAIL: TestPort' check").exit_code == 0
   })
 }
@@ -1012,7 +1020,7 @@ test "a run that printed the excuse and was then interrupted isn't excused" {
 
 test "a run that's excused after the last counted one is only in their number" {
   with_tool(() => {
-    process = start_runs("{excusing} --budget 5 --jobs 2", [lasting(5s, 4), port_taken()])
+    process = start_jobs("{excusing} --budget 5", 2, [lasting(5s, 4), port_taken()])
     expect process.wait_for_exit(1h) == 1 and Exec.calls.size == 3 and is_cleared_up()
     expect not process.stdout().contains(seed_of_run(1))
     expect process.stdout().contains("""
@@ -1066,7 +1074,7 @@ test "after the tenth excuse, the earlier runs finish, and their verdict stands"
   with_tool(() => {
     // The first run is excused too, and is still replaced after the second place's tenth.
     scripts = List.filled(1, port_taken(30s)) + List.filled(10, port_taken()) + [lasting(1s, code)]
-    process = start_runs("{excusing} --budget 50 --jobs 2", scripts)
+    process = start_jobs("{excusing} --budget 50", 2, scripts)
     expect process.wait_for_exit(1h) == exit_code and Exec.calls.size == 12 and is_cleared_up()
     expect process.stdout().starts_with("Verdict: {verdict}")
     expect process.stdout().contains("Runs: 1 counted") and process.stdout().contains(": 11 runs.")
@@ -1077,7 +1085,7 @@ test "after the tenth excuse, the earlier runs finish, and their verdict stands"
 test "if several places use up their excuses, the message names the earliest" {
   with_tool(() => {
     Exec.register("check", port_taken())
-    process = start_runs("{excusing} --budget 50 --jobs 3", [lasting(50s), port_taken(30s)])
+    process = start_jobs("{excusing} --budget 50", 3, [lasting(50s), port_taken(30s)])
     expect process.wait_for_exit(1h) == 2 and process.stdout().contains(": 20 runs.")
     expect process.stderr().count("excused 10 times") == 1
     expect process.stderr().contains("no result for run 2, ")
@@ -1092,7 +1100,7 @@ test "a tenth excuse is named even if another run can't be started, before it or
   )
 
   with_tool(() => {
-    process = start_runs("{excusing} --budget 50 --jobs 2", scripts)
+    process = start_jobs("{excusing} --budget 50", 2, scripts)
     expect process.wait_for_exit(1h) == 2 and not process.stderr().contains("can't run")
     expect process.stderr().ends_with("for run {place}, as it has been excused 10 times\n")
   })
@@ -1102,7 +1110,7 @@ test "a tenth excuse is named even if another run can't be started, before it or
 // runs' seeds as 1 and 2.
 fn groups_after(first: [Text], second: [Text]) -> List<Text> {
   for lines in [first, second] {
-    Exec.register_once("check", Script { steps: [:stdout(lines.join("\n") + "\n")], code: 1 })
+    script_runs([Script { steps: [:stdout(lines.join("\n") + "\n")], code: 1 }])
   }
 
   run_command("measure --acceptable 40% --unacceptable 60% --budget 2 check").stdout

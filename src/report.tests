@@ -29,7 +29,7 @@ fn report_of(acceptable: Int, unacceptable: Int, results: Str) -> Text {
   text
 }
 
-test "an acceptable test" {
+test "an acceptable test's report gives the risk and the counts" {
   expect report_of(0, 50, "....") == """
     Verdict: acceptable
       A test that fails 50% or more of its runs gets this verdict at most 10% of the time.
@@ -39,7 +39,7 @@ test "an acceptable test" {
     """
 }
 
-test "an unacceptable test, with its commonest failure first" {
+test "an unacceptable test's report has its commonest failure first" {
   expect report_of(5, 20, "H.F.F") == """
     Verdict: unacceptable
       A test that fails 5% or less of its runs gets this verdict at most 5% of the time.
@@ -58,7 +58,7 @@ test "an unacceptable test, with its commonest failure first" {
     """
 }
 
-test "an undecided test that fails in streaks" {
+test "an undecided test's report warns of its streaks" {
   expect report_of(30, 40, ".....HHHHH..........HHHHH.....") == """
     Verdict: undecided, as the budget ended first
       It would take 14 more passes in a row to be acceptable.

@@ -63,7 +63,7 @@ fn model(low: Int, high: Int, alpha: Int, beta: Int, pattern: Str, budget: Int) 
 type Percentage = Int where 0 <= it <= 100
 type Risk = Int where 1 <= it <= 99
 
-test "it stops where exact arithmetic does" (
+test "a measurement stops where exact arithmetic does" (
   a: Percentage,
   b: Percentage,
   alpha: Risk,
