@@ -3,20 +3,19 @@ import exec { Script }
 import shlex
 import sim
 import tasks
-import unix
 import server/scenarios { CommandResult, becomes_true, run_command, start_command }
 import ./helpers { variable_of }
 
 with scenarios
 
 // Two failures in a row decide, and so do 73 passes.
-const usual = "measure --acceptable 1% --unacceptable 5% --budget 100 --timeout 1m"
+pub const usual = "measure --acceptable 1% --unacceptable 5% --budget 100 --timeout 1m"
 
 // One failure decides, and so do 29 passes.
-const strict = "measure --acceptable 0 --unacceptable 10% --budget 100 --timeout 1m"
+pub const strict = "measure --acceptable 0 --unacceptable 10% --budget 100 --timeout 1m"
 
 // Runs a scene in which the program `check` passes after 10 seconds, unless a test says otherwise.
-fn with_tool(scene: fn()) {
+pub fn with_tool(scene: fn()) {
   scenarios.run(main, autostart: false, files: [("/tmp/other", "")], () => {
     Exec.only_scripts = true
     Exec.register("check", lasting(10s))
@@ -24,43 +23,43 @@ fn with_tool(scene: fn()) {
   })
 }
 
-fn seed_of_run(index: Int) -> Text { variable_of(Exec.start_settings[index], "FLAKY_SEED") }
+pub fn seed_of_run(index: Int) -> Text { variable_of(Exec.start_settings[index], "FLAKY_SEED") }
 
 // A run that prints nothing, and exits after this time.
-fn lasting(time: Duration, code: Int = 0, ignores_signals: Bool = false) -> Script {
+pub fn lasting(time: Duration, code: Int = 0, ignores_signals: Bool = false) -> Script {
   Script { steps: [:sleep(time)], code, ignores_signals }
 }
 
 // Has the next runs of `check` play these scripts.
-fn script_runs(scripts: [Script]) {
+pub fn script_runs(scripts: [Script]) {
   for script in scripts { Exec.register_once("check", script) }
 }
 
 // Starts the command on `check`, whose first runs play these scripts.
-fn start_runs(command: Str, scripts: [Script] = []) -> scenarios.HostProcess {
+pub fn start_runs(command: Str, scripts: [Script] = []) -> scenarios.HostProcess {
   script_runs(scripts)
   start_command("{command} check")
 }
 
 // Starts a measurement with `--jobs`. Runs that start together take the scripts in order.
-fn start_jobs(command: Str, jobs: Int, scripts: [Script]) -> scenarios.HostProcess {
+pub fn start_jobs(command: Str, jobs: Int, scripts: [Script]) -> scenarios.HostProcess {
   sim.set_max_delay(0ms)
   start_runs("{command} --jobs {jobs}", scripts)
 }
 
-fn is_folder(path: Str) -> Bool {
+pub fn is_folder(path: Str) -> Bool {
   scenarios.main_host().edit_disk(disk => disk.is_folder(path))
 }
 
 // Puts a file in a run's folder, by default the latest's, and returns the folder.
-fn use_folder(run: Int? = none) -> Text {
+pub fn use_folder(run: Int? = none) -> Text {
   folder = variable_of(Exec.start_settings[run else Exec.calls.size - 1], "FLAKY_DIR")
   scenarios.write_file("{folder}/deep/file", "")
   expect is_folder(folder)
   folder
 }
 
-fn is_cleared_up() -> Bool {
+pub fn is_cleared_up() -> Bool {
   Exec.start_settings.all(start => not is_folder(variable_of(start, "FLAKY_DIR")))
 }
 
@@ -209,212 +208,10 @@ test "a wrong command line runs nothing" {
   })
 }
 
-test "a signal ends the runs, and the one that it interrupts doesn't count" {
-  signal: unix.SignalKind = each(:int, :term, :hup, :quit)
-  ignores_signals = each(false, true)
-  with_tool(() => {
-    Exec.register("check", lasting(10s, ignores_signals: ignores_signals))
-    process = start_runs(usual, [lasting(10s, 1)])
-    _ = tasks.sleep(35s)
-    process.signal(signal)
-    expect process.wait_for_exit(10s) == Int(signal.exit_code())
-    expect process.stdout().starts_with("Verdict: none")
-    expect process.stdout().contains("Runs: 3 counted, 2 passed, 1 failed")
-    expect Exec.calls.size == 4
-  })
-}
-
-test "a second Ctrl-C while a run is being stopped doesn't lose the report" {
-  with_tool(() => {
-    Exec.register("check", lasting(10s, ignores_signals: true))
-    process = start_runs(usual)
-    _ = tasks.sleep(25s)
-    process.signal(:int)
-    _ = tasks.sleep(500ms)
-    process.signal(:int)
-    expect process.wait_for_exit(10s) == 130
-    expect process.stdout().contains("Runs: 2 counted, 2 passed, 0 failed")
-  })
-}
-
-test "a run doesn't count if the signal reached it just before it reached this program" {
-  signal: unix.SignalKind = each(:int, :term, :hup, :quit)
-  code = Int(signal.exit_code())
-  with_tool(() => {
-    process = start_runs(usual, [lasting(10s, code)])
-    _ = tasks.sleep(10.1s)
-    process.signal(signal)
-    expect process.wait_for_exit(10s) == code
-    expect process.stdout().contains("Runs: 0 counted")
-  })
-}
-
-test "a test that answers a shutdown with exit code 1 isn't called unacceptable" {
-  with_tool(() => {
-    process = start_runs("measure --acceptable 0 --unacceptable 5% --budget 9", [lasting(10s, 1)])
-    _ = tasks.sleep(10.1s)
-    process.signal(:term)
-    expect process.wait_for_exit(10s) == 143
-    expect process.stdout().contains("Runs: 0 counted")
-  })
-}
-
-// Runs the command, whose runs exit with these codes. The last one ends because a shutdown has
-// reached it, which reaches this program soon after.
-fn shut_down_during(command: Str, codes: [Int], lag: Duration) -> scenarios.HostProcess {
-  process = start_runs(command, codes.map(code => lasting(1s, code)))
-  while Exec.calls.size < codes.size and process.exit_code() is none { _ = tasks.sleep(10ms) }
-  _ = tasks.sleep(1s + lag)
-  process.signal(:term)
-  expect process.wait_for_exit(10s) == 143
-  process
-}
-
-// At these rates, a lead of two failures or two passes decides.
-test "however a test answers a shutdown, that brings no verdict and no new way of failing" {
-  earlier: List<Int> = each([], [0], [1], [1, 0], [1, 0, 0], [0, 1, 1])
-  code = each(0, 1, 2, 143)
-  budget = earlier.size + each(1, 9)
-  lag = each(10ms, 150ms)
-  with_tool(() => {
-    rates = "--acceptable 20% --unacceptable 80% --alpha 10% --beta 10%"
-    printed = shut_down_during("measure {rates} --budget {budget}", earlier + [code], lag).stdout()
-    expect printed.starts_with("Verdict: none")
-    expect printed.contains("exit code {code},") == (code != 0 and earlier.has(code))
-  })
-}
-
-test "however a test answers a shutdown, its replay gets no result" {
-  (code, lag) = (each(0, 1, 143), each(10ms, 150ms))
-  with_tool(() => {
-    expect shut_down_during("replay --seed 7", [code], lag).stderr() == "flaky: interrupted\n"
-  })
-}
-
-test "a folder that takes ten seconds to remove is removed after Ctrl-C" {
-  with_tool(() => {
-    process = start_runs(usual)
-    _ = tasks.sleep(1s)
-    folder = use_folder()
-    scenarios.set_disk_fault(:stalled("{folder}/deep"))
-    process.signal(:int)
-    _ = tasks.sleep(10s)
-    scenarios.set_disk_fault(:ok)
-    expect process.wait_for_exit(1m) == 130
-    expect not is_folder(folder) and process.stderr() == ""
-  })
-}
-
-test "a slow folder is removed whenever the signal comes, and if none does" {
-  command = each("measure --acceptable 0 --unacceptable 5% --budget 1", "replay --seed 7")
-  ignores_signals = each(false, true)
-
-  // The run ends at 10 s. These are the times of the signal, and of the disk's answer.
-  (signal_at, answer_at) = each((2s, 5s), (2s, 9s), (2s, 20s), (9.5s, 25s), (12s, 28s), (2m, 1m))
-  with_tool(() => {
-    Exec.register("check", lasting(10s, ignores_signals: ignores_signals))
-    process = start_runs(command)
-    _ = tasks.sleep(1s)
-    folder = use_folder()
-    scenarios.set_disk_fault(:stalled("{folder}/deep"))
-    _ = tasks.sleep(min(signal_at, answer_at) - 1s)
-    if signal_at < answer_at {
-      process.signal(:term)
-      _ = tasks.sleep(answer_at - signal_at)
-    }
-
-    scenarios.set_disk_fault(:ok)
-    expect process.wait_for_exit(1m) is some(code) and (code == 143) == (signal_at < answer_at)
-    expect not is_folder(folder) and not process.stderr().contains("remove")
-  })
-}
-
-type Gap = Int where 0 <= it <= 4000  // In milliseconds.
-type Gaps = List<Gap> where it.size <= 8
-type Removal = quick | slow | stuck
-
-data Interruption { is_replay: Bool, is_shutdown: Bool, ignores_signals: Bool, removal: Removal }
-
-// Interrupts a run, and then presses Ctrl-C after each gap. Returns how the program ended, how long
-// that took, and whether the run's folder is left.
-fn interrupt(how: Interruption, gaps: [Gap]) -> (CommandResult, Duration, Bool) {
-  passes = if how.is_replay { 0 } else { 2 }
-  scripts = List.filled(passes, Script {}) + [lasting(1h, ignores_signals: how.ignores_signals)]
-  process = start_runs(if how.is_replay { "replay --seed 7" } else { usual }, scripts)
-  _ = tasks.sleep(1s)
-  folder = use_folder()
-  if how.removal is not :quick { scenarios.set_disk_fault(:stalled("{folder}/deep")) }
-
-  started = Clock.monotonic()
-  process.signal(if how.is_shutdown { :term } else { :int })
-  took = tasks.cancel_when(
-    () => {
-      if process.wait_for_exit(10s) is none and how.removal is :slow {
-        scenarios.set_disk_fault(:ok)
-      }
-
-      _ = process.wait_for_exit(1m)
-      Clock.monotonic() - started
-    },
-    () => {
-      for gap in gaps {
-        if tasks.sleep(Duration.from_ms(gap)) is :woke { process.signal(:int) }
-      }
-
-      _ = tasks.sleep(forever)
-    },
-  )
-
-  scenarios.set_disk_fault(:ok)
-  exit_code = process.exit_code() else panic("it didn't end")
-  stderr = process.stderr().replace(folder, "FOLDER")
-  (CommandResult { exit_code, stdout: process.stdout(), stderr }, took, is_folder(folder))
-}
-
-test "however often Ctrl-C follows an interruption, that changes nothing" (
-  how: Interruption,
-  gaps: Gaps,
-) {
-  with_tool(() => {
-    (ended, took, is_left) = interrupt(how, gaps)
-    expect ended.exit_code == if how.is_shutdown { 143 } else { 130 }
-    expect is_left == (how.removal is :stuck)
-    expect if is_left { took.seconds() == 30 } else { took < 30s }
-    if is_left {
-      expect ended.stdout == ""  // A disk that never answers holds up the report too.
-    } else if how.is_replay {
-      expect ended.stderr.count("flaky: interrupted\n") == 1
-    } else {
-      expect ended.stdout.count("Runs: 2 counted, 2 passed, 0 failed\n") == 1
-    }
-
-    expect interrupt(how, []) == (ended, took, is_left)
-  })
-}
-
 test "a run that's terminated by itself is a failure" {
   with_tool(() => {
     Exec.register("check", Script { code: 143 })
     expect run_command("{usual} check").stdout.contains("exit code 143, in 2 runs")
-  })
-}
-
-// Leaving out only the failures, or only the passes, would tilt the verdict.
-test "a run that was suspended doesn't count however it ends, and doesn't use up the budget" {
-  (duration, code) = each((24h, 0), (10s, 0), (10s, 1))
-  suspensions = each(1, 3)
-  with_tool(() => {
-    process =
-      start_runs("measure --acceptable 1% --unacceptable 5% --budget 2", [lasting(duration, code)])
-    for _ in 0..suspensions {
-      _ = tasks.sleep(1s)
-      process.signal(:cont)
-    }
-
-    expect process.wait_for_exit(1h) == 3
-    expect process.stdout().contains("Runs: 2 counted, 2 passed, 0 failed")
-    expect process.stderr() == "flaky: a run was suspended, so it doesn't count\n"
-    expect Exec.calls.size == 3
   })
 }
 
@@ -449,31 +246,6 @@ test "the report's command runs the same test in the same place, whatever they'r
   })
 }
 
-test "a replay may pass, or not start" {
-  with_tool(() => {
-    expect run_command("replay --seed 7 check") == CommandResult { stderr: "flaky: passed\n" }
-    expect run_command("replay --seed 7 absent").exit_code == 2
-  })
-}
-
-test "a replay that was suspended is interrupted, and isn't said to have hung" {
-  with_tool(() => {
-    process = start_runs("replay --seed 7 --timeout 5s")
-    _ = tasks.sleep(1s)
-    process.signal(:cont)
-    expect process.wait_for_exit(1m) == 2 and process.stderr() == "flaky: interrupted\n"
-  })
-}
-
-test "a signal interrupts a replay" {
-  with_tool(() => {
-    process = start_runs("replay --seed 7")
-    _ = tasks.sleep(1s)
-    process.signal(:int)
-    expect process.wait_for_exit(1m) == 130 and process.stderr() == "flaky: interrupted\n"
-  })
-}
-
 test "if no run passed, the report points out that they started in an empty folder" {
   with_tool(() => {
     Exec.register("check", Script { code: 1 })
@@ -482,45 +254,6 @@ test "if no run passed, the report points out that they started in an empty fold
       .contains("add `--in .`")
     script_runs([Script {}])
     expect not run_command("{usual} check").stdout.contains("add `--in .`")
-  })
-}
-
-test "each failure is logged with its seed, and only a terminal gets a status line" {
-  with_tool(() => {
-    script_runs([Script { code: 4 }])
-    expect run_command("measure --acceptable 1% --unacceptable 5% --budget 3 check").stderr
-      == "flaky: run 1 failed with seed {seed_of_run(0)}: exit code 4\n"
-
-    process = start_command("{usual} check", has_terminal: true)
-    _ = tasks.sleep(15s)
-    expect process.terminal_output().ends_with("run 2 of 100: 0 failed, 72 more to pass")
-    expect process.wait_for_exit(1h) == 0
-    expect process.terminal_output().contains("\r\u{1b}[KVerdict: acceptable")
-  })
-}
-
-test "a terminal is told at once that it's stopping, and only once" {
-  (command, shown) = each(
-    ("{usual} check", "more to pass\r\u{1b}[Kflaky: stopping..."),
-    ("replay --seed 7 check", "workingflaky: stopping..."),
-  )
-
-  signal: unix.SignalKind = each(:int, :term)
-  with_tool(() => {
-    Exec.register("check", Script {
-      steps: [:stdout("working"), :sleep(1h)],
-      ignores_signals: true,
-    })
-
-    process = start_command(command, has_terminal: true)
-    _ = tasks.sleep(1s)
-    process.signal(signal)
-    _ = tasks.sleep(10ms)
-    expect process.terminal_output().trim_end().ends_with(shown)
-    _ = tasks.sleep(500ms)
-    process.signal(:int)
-    expect process.wait_for_exit(10s) == Int(signal.exit_code())
-    expect process.terminal_output().count("stopping") == 1
   })
 }
 
@@ -693,50 +426,6 @@ test "at a verdict, the runs still going are stopped together, and haven't faile
   })
 }
 
-test "a signal stops every run, and only those before the first unfinished one count" {
-  signal: unix.SignalKind = each(:int, :term, :hup, :quit, :usr1, :alrm, :xcpu, :rt3)
-  with_tool(() => {
-    Exec.register("check", lasting(1h, ignores_signals: true))
-    process = start_jobs(strict, 20, [lasting(2s), lasting(1h), lasting(1s)])
-    _ = tasks.sleep(5s)
-    process.signal(signal)
-    expect process.wait_for_exit(3s) == Int(signal.exit_code())
-    expect Exec.calls.size == 22 and is_cleared_up()
-    expect process.stdout().contains("Runs: 1 counted, 1 passed, 0 failed")
-    expect process.stderr() == ""
-  })
-}
-
-test "a shutdown that reaches several runs first brings no verdict, in whichever order" {
-  (first, second) = each((10s, 10.15s), (10.15s, 10s), (10.15s, 1s))
-  with_tool(() => {
-    options = "measure --acceptable 0 --unacceptable 80% --budget 9"
-    process = start_jobs(options, 2, [lasting(first), lasting(second)])
-    _ = tasks.sleep(10.3s)
-    process.signal(:term)
-    expect process.wait_for_exit(10s) == 143 and process.stdout().starts_with("Verdict: none")
-  })
-}
-
-test "after a suspension, each run that was going is replaced in its own place" {
-  with_tool(() => {
-    suspended = [lasting(10s), lasting(1s), lasting(20s, 1)]
-    replacements = [lasting(30s, 2), lasting(1s, 3)]
-    options = "measure --acceptable 40% --unacceptable 60% --budget 3"
-    process = start_jobs(options, 3, suspended[..] + replacements)
-    _ = tasks.sleep(5s)
-    process.signal(:cont)
-    expect process.wait_for_exit(1h) == 3 and Exec.calls.size == 5
-    expect process.stdout().contains("Runs: 3 counted, 1 passed, 2 failed")
-    expect process.stderr().lines() == [
-      "flaky: a run was suspended, so it doesn't count",
-      "flaky: a run was suspended, so it doesn't count",
-      "flaky: run 3 failed with seed {seed_of_run(4)}: exit code 3",
-      "flaky: run 1 failed with seed {seed_of_run(3)}: exit code 2",
-    ]
-  })
-}
-
 test "if a run can't be started, the earlier ones finish, and their verdict stands" {
   (code, exit_code, verdict) = each((1, 1, "unacceptable"), (0, 2, "none"))
   with_tool(() => {
@@ -817,62 +506,12 @@ test "a run that fails just before or after the deciding one is listed too" {
   })
 }
 
-test "a later run that only answered a shutdown isn't listed" {
-  with_tool(() => {
-    process = start_jobs(strict, 2, [lasting(1h), lasting(10s, 1)])
-    _ = tasks.sleep(10.1s)
-    process.signal(:term)
-    expect process.wait_for_exit(10s) == 143
-    expect not process.stdout().contains("Seed") and process.stderr() == ""
-  })
-}
-
-test "with several jobs, the status line says how many runs are going" {
-  with_tool(() => {
-    options = "--acceptable 1% --unacceptable 5% --budget 5 --jobs 3"
-    process = start_command("measure {options} check", has_terminal: true)
-    _ = tasks.sleep(5s)
-    expect process.terminal_output().ends_with("run 1 of 5: 0 failed, 73 more to pass, 3 going")
-    _ = tasks.sleep(10s)
-    expect process.terminal_output().ends_with("run 4 of 5: 0 failed, 70 more to pass, 2 going")
-    expect process.wait_for_exit(1m) == 3
-    expect process.terminal_output().contains("\r\u{1b}[KVerdict: undecided")
-  })
-}
-
 test "a later run that has hung is listed, even if it's still being ended at the verdict" {
   with_tool(() => {
     stubborn = lasting(1h, ignores_signals: true)
     process = start_jobs(strict, 2, [stubborn, lasting(1s), stubborn])
     expect process.wait_for_exit(64s) == 1
     expect process.stdout().contains("so not counted:\n  Seed {seed_of_run(2)}: hung\n")
-  })
-}
-
-test "a slow removal holds up its own job, and no other run" {
-  with_tool(() => {
-    Exec.register("check", Script { steps: [:sleep(3s), :stdout("working"), :sleep(3s)] })
-    process = start_jobs(strict, 2, [lasting(2s)])
-    _ = tasks.sleep(1s)
-    folder = use_folder(0)
-    scenarios.set_disk_fault(:stalled("{folder}/deep"))
-    _ = tasks.sleep(100s)
-    expect Exec.calls.size == 18
-    expect Exec.start_settings[1..].all(start => variable_of(start, "FLAKY_JOB") == "2")
-
-    scenarios.set_disk_fault(:ok)
-    expect process.wait_for_exit(1h) == 0 and is_cleared_up()
-  })
-}
-
-test "after a verdict, a stopped run's folder gets all the time that it takes" {
-  with_tool(() => {
-    process = start_jobs(strict, 2, [lasting(2s, 1), lasting(1h)])
-    _ = tasks.sleep(1s)
-    scenarios.set_disk_fault(:stalled("{use_folder(1)}/deep"))
-    _ = tasks.sleep(5m)
-    scenarios.set_disk_fault(:ok)
-    expect process.wait_for_exit(1s) == 1 and is_cleared_up()
   })
 }
 
@@ -1182,13 +821,5 @@ test "two failures among the same passing tests are two groups, which show no pa
       "1: exit code 1, in 1 run\n  | {cart}\n  | --- FAIL: TestCart (0.00s)\n  | FAIL\n  Seeds: 1",
       "2: exit code 1, in 1 run\n  | {login}\n  | --- FAIL: TestLogin (0.00s)\n  | FAIL\n  Seeds: 2",
     ]
-  })
-}
-
-test "a replay shows what a hung run prints as it exits" {
-  with_tool(() => {
-    Exec.register("check", Script { steps: [:sleep(6s), :stdout("bye\n")], ignores_signals: true })
-    expect run_command("replay --seed 7 --timeout 5s check")
-      == CommandResult { exit_code: 1, stdout: "bye\n", stderr: "flaky: failed: hung\n" }
   })
 }
