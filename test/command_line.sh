@@ -10,18 +10,18 @@ expect_output 'Verdict: acceptable' \
   'Runs: 3 counted, 3 passed, 0 failed' "Streaks: can't tell, with no failures"
 
 # A bare 1 is no rate.
-expect_exit 2 "$PROGRAM" measure --acceptable 0 --unacceptable 1 --budget 9 true
+expect_exit 2 strict 1 --budget 9 true
 expect_text err 'must be a rate'
 expect_output
 
 # Reaching a boundary exactly decides, even on the budget's last run.
-expect_exit 0 "$PROGRAM" measure --acceptable 0 --unacceptable 50% --beta 25% --budget 2 true
+expect_exit 0 strict 50% --beta 25% --budget 2 true
 expect_output 'Verdict: acceptable' \
   '  A test that fails 50% or more of its runs gets this verdict at most 25% of the time.' \
   'Runs: 2 counted, 2 passed, 0 failed' "Streaks: can't tell, with no failures"
 
 # The options end at the program, so this budget is one run short.
-expect_exit 3 "$PROGRAM" measure --acceptable 0 --unacceptable 50% --budget 4 \
+expect_exit 3 strict 50% --budget 4 \
   sh -c '[ "$*" = "--budget 9 -h" ]' test --budget 9 -h
 expect_output 'Verdict: undecided, as the budget ended first' \
   '  It would take 1 more pass in a row to be acceptable.' \
@@ -36,7 +36,7 @@ expect_output '2147483647 [] []' late
 expect_text err passed
 
 # That program removes itself in its second run, and the runs so far are reported.
-expect_exit 2 "$PROGRAM" measure --acceptable 0 --unacceptable 50% --budget 9 --in . ./check
+expect_exit 2 strict 50% --budget 9 --in . ./check
 expect_output 'Verdict: none, as the runs were cut short' \
   '  It would take 3 more passes in a row to be acceptable.' \
   'Runs: 2 counted, 2 passed, 0 failed' "Streaks: can't tell, with no failures"

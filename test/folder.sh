@@ -3,11 +3,8 @@
 set -eu
 . "$(dirname "$0")/helpers.sh"
 
-# Starts each run here. One failure decides, and so do 29 passes.
-strict() { "$PROGRAM" measure --acceptable 0 --unacceptable 10% --budget 100 --in . "$@"; }
-
 # Each is new and private, and its path has the same length in every run and in a replay.
-expect_exit 0 strict sh -c '
+expect_exit 0 strict 10% --budget 100 --in . sh -c '
   name=${FLAKY_DIR##*/}; echo ${#FLAKY_DIR} >> lengths; echo "$FLAKY_DIR" >> paths
   [ ${#name} -le 14 ] && [ "$(stat -c %a "$FLAKY_DIR")" = 700 ]'
 expect_text out 'Runs: 29 counted, 29 passed, 0 failed'
@@ -22,7 +19,7 @@ trap 'rm -r "$short"' EXIT
 ln -s "$PWD/scratch" "$short/link"
 for TMPDIR in "$short" "$short/link"; do
   theirs=$(mktemp -u -d)
-  expect_exit 0 strict python3 -S -c '
+  expect_exit 0 strict 10% --budget 100 --in . python3 -S -c '
 import _socket, os, sys
 _socket.socket(_socket.AF_UNIX).bind(os.environ["TMPDIR"] + "/" + "s" * int(sys.argv[1]))' $((106 - ${#theirs}))
   expect_exit 0 "$PROGRAM" replay --seed 7 sh -c '[ "$PWD" = "$FLAKY_DIR" ]'

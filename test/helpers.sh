@@ -37,6 +37,11 @@ expect_no_folders_left() {
   [ -z "$(ls -A scratch)" ] || fail "left behind: $(ls -A scratch)"
 }
 
+# Takes the unacceptable rate, and then the other options. One failure decides, and so do five passes
+# at 50%, or 29 at 10%.
+strict() { "$PROGRAM" measure --acceptable 0 --unacceptable "$@"; }
+
+# Two failures in a row decide, and so do 73 passes.
 measure() {
   "$PROGRAM" measure --acceptable 1% --unacceptable 5% "$@"
 }

@@ -3,11 +3,8 @@
 set -eu
 . "$(dirname "$0")/helpers.sh"
 
-# Starts each run here. One failure decides, and so do five passes.
-strict() { "$PROGRAM" measure --acceptable 0 --unacceptable 50% --budget 100 --in . "$@"; }
-
 # No run starts that a verdict is sure to come before, and those that do have their own numbers.
-expect_exit 0 strict --jobs 8 sh -c 'echo $FLAKY_JOB >> started; sleep 1'
+expect_exit 0 strict 50% --budget 100 --in . --jobs 8 sh -c 'echo $FLAKY_JOB >> started; sleep 1'
 expect_text out 'Runs: 5 counted, 5 passed, 0 failed'
 expect_text out '  Measured with --jobs 8.'
 [ "$(sort started | xargs)" = '1 2 3 4 5' ] || fail "the jobs were $(xargs < started)"
@@ -18,7 +15,7 @@ expect_exit 3 measure --budget 3 --jobs 8 --in . sh -c '
 expect_text out '3 counted, 3 passed'
 
 # A number is reused only once its last run has been cleared up.
-expect_exit 0 "$PROGRAM" measure --acceptable 0 --unacceptable 10% --budget 100 --jobs 3 --in . sh -ec '
+expect_exit 0 strict 10% --budget 100 --jobs 3 --in . sh -ec '
   [ $FLAKY_JOB -ge 1 ]; [ $FLAKY_JOB -le 3 ]; mkdir busy$FLAKY_JOB
   [ ! -e "$(cat last$FLAKY_JOB)" ]; echo "$FLAKY_DIR" > last$FLAKY_JOB
   sleep 0.1; rmdir busy$FLAKY_JOB'
@@ -26,7 +23,7 @@ expect_text out '29 counted, 29 passed'
 
 # Runs go on starting while the first is still going.
 : > ended
-expect_exit 0 "$PROGRAM" measure --acceptable 0 --unacceptable 10% --budget 100 --jobs 2 --timeout 20s \
+expect_exit 0 strict 10% --budget 100 --jobs 2 --timeout 20s \
   --in . sh -c 'if mkdir first; then until [ $(wc -l < ended) = 28 ]; do sleep 0.05; done; else echo >> ended; fi'
 expect_text out '29 counted, 29 passed'
 
@@ -39,15 +36,15 @@ if grep -qi 'seed' out err; then fail "a stopped run has failed: $(cat out err)"
 expect_gone pids
 
 # Clearing up after one run leaves the others their files and their processes.
-expect_exit 0 "$PROGRAM" measure --acceptable 0 --unacceptable 50% --budget 100 --jobs 2 --timeout 20s sh -ec '
+expect_exit 0 strict 50% --budget 100 --jobs 2 --timeout 20s sh -ec '
   [ -z "$(ls -A)" ]; touch mine; sleep 60 & sleep 0.$((FLAKY_JOB * 3)) & wait $!; [ "$(ls -A)" = mine ]'
 expect_text out '5 counted, 5 passed'
 
-expect_exit 2 strict --jobs 257 true
+expect_exit 2 strict 50% --budget 100 --in . --jobs 257 true
 expect_text err 'jobs'
 
 # The most jobs can all be going at once. Each run waits for the last one to start.
-expect_exit 3 "$PROGRAM" measure --acceptable 0 --unacceptable 0.1% --budget 256 --jobs 256 --timeout 40s \
+expect_exit 3 strict 0.1% --budget 256 --jobs 256 --timeout 40s \
   --in . sh -c 'echo $FLAKY_JOB >> all; until [ $(wc -l < all) = 256 ]; do sleep 1; done'
 expect_text out '256 counted, 256 passed'
 [ "$(sort -n all)" = "$(seq 256)" ] || fail "the jobs were $(xargs < all)"

@@ -23,7 +23,7 @@ expect_exit 0 measure --budget 100 ./fresh '--seed={seed}'
 # It gets its arguments as they were given, even empty ones, apart from {seed}.
 expect_exit 0 "$PROGRAM" replay --seed 7 sh -c 'printf "[%s]" "$@"' test '' 'a b' '' '{seed}-{seed}' '$HOME'
 [ "$(cat out)" = '[][a b][][7-7][$HOME]' ] || fail "the arguments were $(cat out)"
-expect_exit 0 "$PROGRAM" measure --acceptable 0 --unacceptable 50% --budget 9 \
+expect_exit 0 strict 50% --budget 9 \
   sh -c '[ $# = 2 ] && [ -z "$1" ] && [ "$2" = "a b" ]' test '' 'a b'
 expect_text out '5 counted, 5 passed'
 
@@ -131,7 +131,7 @@ for name in 'my tests' "it's" '$HOME' '~' '*' '-x' 'a;b' 'a\b' '"' "$(printf 'a\
   mkdir "./$name"
   printf '#!/bin/sh\npwd -P\nprintf "[%%s]" "$@"\nexit 5\n' > "./$name/check"
   chmod +x "./$name/check"
-  expect_exit 1 flaky measure --acceptable 0 --unacceptable 50% --budget 9 --in="$name" \
+  expect_exit 1 strict 50% --budget 9 --in="$name" \
     "./$name/check" '' "$name"
   expect_exit 1 eval "$(LC_ALL=C sed '1,/^To try a seed again/d' out)"
   [ "$(cat out)" = "$(printf '%s\n[][%s]' "$(pwd -P)/$name" "$name")" ] || fail "$name: $(cat out err)"
