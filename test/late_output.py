@@ -1,15 +1,13 @@
 #!/usr/bin/env python3
 """Whatever a test leaves running gets its time to finish and no more, and changes no result."""
 import itertools
-import os
 import re
-import subprocess
 import time
-from pathlib import Path
 
-PROGRAM = os.environ["PROGRAM"]
-scratch = Path("scratch").resolve()
-scratch.mkdir()
+from helpers import Workspace, is_running
+
+workspace = Workspace()
+pid_file = workspace.here / "pid"
 
 # Ways to leave a command running.
 WAYS = [
@@ -30,23 +28,18 @@ ENDINGS = [
 ]
 
 
-def flaky(*arguments):
-    ran = subprocess.run(
-        [PROGRAM, *arguments],
-        env={**os.environ, "TMPDIR": str(scratch), "HERE": os.getcwd()},
-        capture_output=True,
-        text=True,
-        timeout=50,
-    )
-    assert not list(scratch.iterdir()), "a run's folder was left"
-    return ran
+def flaky(options, *command):
+    """Returns the exit code, and what was printed on each stream."""
+    process = workspace.start(options, *command)
+    output, errors = workspace.finish(process, timeout=50)
+    return process.returncode, output, errors
 
 
 def replay(script, timeout="5m"):
-    ran = flaky("replay", "--seed", "1", "--timeout", timeout, "bash", "-c", script)
+    _, output, errors = flaky(f"replay --seed 1 --timeout {timeout}", "bash", "-c", script)
 
     # Only a development build, which the scripts get, has Stet's own note on killed leftovers.
-    return ran.stdout, re.sub(r"^Exec: a child started with group: :tree exited.*\n", "", ran.stderr)
+    return output, re.sub(r"^Exec: a child started with group: :tree exited.*\n", "", errors)
 
 
 # What's printed meanwhile is kept, the folder is still there, and the helper's exit code is ignored.
@@ -61,12 +54,12 @@ for way, (timeout, seconds) in itertools.product(WAYS, [("5m", 2), ("2s", 0.49)]
     script = way.format(helper) + '\nuntil [ -s "$HERE/pid" ]; do sleep 0.01; done'
     got = replay(script, timeout)
     assert got == ("", "flaky: passed\n"), (script, got)
-    assert not Path("/proc", Path("pid").read_text().strip()).exists(), script
-    Path("pid").unlink()
+    assert not is_running(pid_file.read_text()), script
+    pid_file.unlink()
 
 # A run doesn't wait if it leaves nothing running, or once that has finished. Waiting would take 20 s.
 for script in ["true", "sleep 0.01 &"]:
     started = time.monotonic()
-    ran = flaky("measure", "--acceptable=1%", "--unacceptable=5%", "--budget=40", "sh", "-c", script)
-    assert "40 counted, 40 passed" in ran.stdout, ran
+    _, report, _ = flaky("measure --acceptable=1% --unacceptable=5% --budget=40", "sh", "-c", script)
+    assert "40 counted, 40 passed" in report, report
     assert time.monotonic() - started < 15, script

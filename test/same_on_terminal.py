@@ -7,9 +7,10 @@ import termios
 from concurrent.futures import ThreadPoolExecutor
 from pathlib import Path
 
+from helpers import PROGRAM, Workspace
 from terminal_uses import USES
 
-PROGRAM = os.environ["PROGRAM"]
+workspace = Workspace()
 
 
 def result_of(command, has_terminal, folder="."):
@@ -19,6 +20,7 @@ def result_of(command, has_terminal, folder="."):
     ran = subprocess.run(
         ["setsid", "--wait", *(["--ctty"] if has_terminal else []), *command],
         cwd=folder,
+        env={**os.environ, **workspace.variables},
         stdin=terminal if has_terminal else subprocess.DEVNULL,
         stdout=subprocess.PIPE,
         stderr=subprocess.STDOUT,
@@ -34,6 +36,7 @@ def expect_either_way(command, code, text):
     without, on_terminal = result_of(command, False), result_of(command, True)
     assert without[0] == code and text.encode() in without[1], (command, without)
     assert on_terminal == without, (command, on_terminal, without)
+    workspace.expect_no_folders_left()
 
 
 replay = [PROGRAM, "replay", "--seed", "7", "--timeout", "20s"]

@@ -7,8 +7,8 @@ import signal
 import termios
 import time
 from contextlib import contextmanager
-from pathlib import Path
 
+from helpers import Workspace, is_running, restore_signals
 from terminal_uses import USES
 
 PROMPT = "ready> "
@@ -30,22 +30,18 @@ exit "$(cat code)"
 """
 
 
-class Shell:
+class Shell(Workspace):
     def __init__(self, name):
-        self.here = Path(name).resolve()
-        self.scratch = self.here / "scratch"
-        self.scratch.mkdir(parents=True)
+        super().__init__(name)
         (self.here / "check").write_text(CHECK)
         (self.here / "check").chmod(0o755)
         self.screen = ""
         self.pid, self.terminal = pty.fork()
         if self.pid == 0:
-            # Whatever started this script may have ignored some of these.
-            for name in "INT", "QUIT", "HUP", "TSTP", "TTIN", "TTOU", "PIPE":
-                signal.signal(signal.Signals["SIG" + name], signal.SIG_DFL)
+            restore_signals()
             os.chdir(self.here)
             variables = {name: os.environ[name] for name in ("PATH", "PROGRAM")}
-            variables.update(PS1=PROMPT, HERE=str(self.here), TMPDIR=str(self.scratch))
+            variables.update(self.variables, PS1=PROMPT)
             os.execve("/bin/sh", ["sh", "-i"], variables)
 
     def wait_until(self, condition):
@@ -70,13 +66,13 @@ class Shell:
         self.press(keys)
         return self.wait_for_prompt()
 
-    def start(self, command, held_run):
+    def start_check(self, command, held_run):
         (self.here / "hold").write_text(str(held_run))
         self.press(f"{command} ./check\n")
         self.wait_until((self.here / "pid").exists)
 
     def is_held_run_gone(self):
-        return not Path("/proc", (self.here / "pid").read_text().strip()).exists()
+        return not is_running((self.here / "pid").read_text())
 
     def runs_started(self):
         return (self.here / "runs").read_text().count("\n")
@@ -101,7 +97,7 @@ def new_shell(name):
         shell.wait_for_prompt()
         shell.enter("ulimit -c 0\n")
         yield shell
-        assert not list(shell.scratch.iterdir()), "a run's folder was left"
+        shell.expect_no_folders_left()
     finally:
         shell.hang_up()
 
@@ -113,7 +109,7 @@ def expect_text(screen, text):
 # Ctrl-C and Ctrl-\ end the runs. The one in progress gets time to clean up, and doesn't count.
 for key, number in ("\x03", signal.SIGINT), ("\x1c", signal.SIGQUIT):
     with new_shell(number.name) as shell:
-        shell.start(MEASURE, held_run=2)
+        shell.start_check(MEASURE, held_run=2)
         report = shell.enter(key)
         expect_text(report, "\r\x1b[KVerdict: none")
         expect_text(report, "Runs: 1 counted, 1 passed, 0 failed")
@@ -124,7 +120,7 @@ for key, number in ("\x03", signal.SIGINT), ("\x1c", signal.SIGQUIT):
 # It says so before the run has cleaned up, and a second Ctrl-C changes nothing.
 with new_shell("twice") as shell:
     (shell.here / "check").write_text(CHECK.replace("sleep 0.5", "sleep 1.5"))
-    shell.start(MEASURE, held_run=3)
+    shell.start_check(MEASURE, held_run=3)
     shell.press("\x03")
     shell.wait_until(lambda: "flaky: stopping...\r\n" in shell.screen)
     assert not (shell.here / "cleaned").exists()
@@ -137,14 +133,14 @@ with new_shell("twice") as shell:
 
 # Nor does Ctrl-C that's held down, from before the run is stopped until after the report.
 with new_shell("held-down") as shell:
-    shell.start(f"> report {MEASURE}", held_run=2)
+    shell.start_check(f"> report {MEASURE}", held_run=2)
     shell.wait_until(lambda: os.write(shell.terminal, b"\x03") and PROMPT in shell.screen)
     assert (shell.here / "report").read_text().count("Runs: 1 counted, 1 passed, 0 failed") == 1
     assert (shell.here / "cleaned").exists() and shell.is_held_run_gone()
 
 # Closing the terminal does the same.
 with new_shell("closed") as shell:
-    shell.start(f"> report {MEASURE}", held_run=2)
+    shell.start_check(f"> report {MEASURE}", held_run=2)
     shell.hang_up()
     shell.wait_until(lambda: "Runs:" in (shell.here / "report").read_text())
     expect_text((shell.here / "report").read_text(), "Runs: 1 counted, 1 passed, 0 failed")
@@ -152,7 +148,7 @@ with new_shell("closed") as shell:
 
 # Unless it's under nohup.
 with new_shell("nohup") as shell:
-    shell.start(f"> report nohup {MEASURE}", held_run=2)
+    shell.start_check(f"> report nohup {MEASURE}", held_run=2)
     shell.hang_up()
     time.sleep(0.5)
     (shell.here / "code").write_text("0")
@@ -162,7 +158,7 @@ with new_shell("nohup") as shell:
 # A run that ends during Ctrl-Z is replaced by another, whether it passed or failed.
 for code in 0, 1:
     with new_shell(f"suspended-{code}") as shell:
-        shell.start(MEASURE, held_run=2)
+        shell.start_check(MEASURE, held_run=2)
         expect_text(shell.enter("\x1a"), "Stopped")
         (shell.here / "code").write_text(str(code))
         shell.expect_silence()
@@ -189,7 +185,7 @@ with new_shell("suspended-jobs") as shell:
 
 # A replay that's suspended gets no result, and its output waits.
 with new_shell("suspended-replay") as shell:
-    shell.start(REPLAY, held_run=1)
+    shell.start_check(REPLAY, held_run=1)
     expect_text(shell.enter("\x1a"), "Stopped")
     (shell.here / "code").write_text("1")
     shell.expect_silence()
@@ -198,7 +194,7 @@ with new_shell("suspended-replay") as shell:
 
 # A suspended measurement can be killed, and still reports.
 with new_shell("suspended-killed") as shell:
-    shell.start(MEASURE, held_run=2)
+    shell.start_check(MEASURE, held_run=2)
     expect_text(shell.enter("\x1a"), "Stopped")
     expect_text(shell.enter("kill %1; fg\n"), "Runs: 1 counted, 1 passed, 0 failed")
     shell.expect_exit_code(128 + signal.SIGTERM)
@@ -225,7 +221,7 @@ for kind, command, ending in (
         with new_shell(f"{kind}-{name}") as shell:
             modes = termios.tcgetattr(shell.terminal)
             (shell.here / "check").write_text(f'#!/bin/sh\n{use}\necho $$ > "$HERE/pid"\nsleep 30')
-            shell.start(command, held_run=1)
+            shell.start_check(command, held_run=1)
             expect_text(shell.enter("\x03"), ending)
             shell.expect_exit_code(128 + signal.SIGINT)
             assert termios.tcgetattr(shell.terminal) == modes
