@@ -63,3 +63,30 @@ for script in ["true", "sleep 0.01 &"]:
     _, report, _ = flaky("measure --acceptable=1% --unacceptable=5% --budget=40", "sh", "-c", script)
     assert "40 counted, 40 passed" in report, report
     assert time.monotonic() - started < 15, script
+
+BUSY = "address already in use"
+LOGGING = 'exec > >(while IFS= read -r line; do sleep 0.05; echo "log: $line"; done) 2>&1'
+
+# One failure decides, and so do five passes.
+STRICT = "measure --acceptable 0 --unacceptable 50% --budget 5 --in ."
+
+# What a script logs through a helper is shown, and excuses it.
+code, output, _ = flaky("replay --seed 20", "bash", "-c", f"{LOGGING}; echo 'bind: {BUSY}'; exit 1")
+assert (code, output) == (1, f"log: bind: {BUSY}\n"), (code, output)
+script = f"{LOGGING}; if mkdir once; then echo 'bind: {BUSY}'; exit 1; fi"
+code, report, errors = flaky(STRICT, "--excuse", BUSY, "bash", "-c", script)
+assert code == 0 and "Runs: 5 counted, 5 passed, 0 failed" in report, (code, report)
+assert "  Excused, so not counted: 1 run." in report, report
+assert "run 1 was excused, with seed" in errors, errors
+
+# What it logs through tee excuses it too, on a busy machine.
+options = "measure --acceptable 0 --unacceptable 0.1% --budget 200 --jobs 32"
+script = f"exec > >(tee test.log) 2>&1; ((FLAKY_SEED % 8)) || {{ echo '{BUSY}'; exit 1; }}"
+code, report, _ = flaky(options, "--excuse", BUSY, "bash", "-c", script)
+assert code == 3 and "Runs: 200 counted, 200 passed, 0 failed" in report, (code, report)
+
+# What never finishes is killed before the next run, and doesn't use up a short time limit.
+script = 'if [ -s pid ] && kill -0 "$(cat pid)" 2> /dev/null; then exit 1; fi; sleep 60 & echo $! > pid'
+code, report, _ = flaky(f"{STRICT} --timeout 500ms", "sh", "-c", script)
+assert code == 0 and "Runs: 5 counted, 5 passed, 0 failed" in report, (code, report)
+assert not is_running(pid_file.read_text())
