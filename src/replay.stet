@@ -2,8 +2,8 @@
 import io
 import sockets { SignalQueue }
 import tasks
-import ./interruption { is_canceled, is_long_wait, wait_for_late_signal, was_suspended }
 import ./detach
+import ./interruption { is_canceled, is_long_wait, wait_for_late_signal, was_suspended }
 import ./outcome { Outcome }
 import ./runner { Test }
 import ./seeds { Seed }
